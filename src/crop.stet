@@ -1,0 +1,77 @@
+// One grower's crop, and what its sample says about the fruit in it.
+import ./bands { Bands, Grams }
+
+pub type Kilograms = Decimal(3) where 0 < it <= 1_000_000_000
+
+// What a table packs at one time.
+pub data Kind { size: Text, grade: Text }
+
+pub data SampledFruit { grams: Grams, grade: Text } where grams > 0
+
+// How many of a sample's fruit are of each kind. That share of the belt's flow is taken to be of
+// that kind, all through the crop.
+pub type Mix { pub readonly total: Size, counts: Map<Kind, Size> }
+  claim @total > 0
+  claim @counts.values().sum() == @total  // No fruit is lost or counted twice.
+
+fn SampledFruit.kind(self, bands: Bands) -> Kind {
+  Kind { size: bands.list[bands.band_of(@grams)].name, grade: @grade }
+}
+
+pub fn Mix.new(bands: Bands, sample: [SampledFruit]) -> Mix {
+  require not sample.is_empty()
+  claim result.total == sample.size
+  claim every kind: Kind {
+    result.count(kind) == sample.count(fruit => fruit.kind(bands) == kind)
+  }
+
+  var counts = Map<Kind, Size>()
+  for at, fruit in sample {
+    invariant counts.values().sum() == at
+    invariant every kind: Kind {
+      (counts.get(kind) else 0) == sample[..at].count(done => done.kind(bands) == kind)
+    }
+
+    counts.get_or_insert(fruit.kind(bands), 0) += 1
+  }
+
+  Mix { total: sample.size, counts }
+}
+
+pub fn Mix.count(self, kind: Kind) -> Size {
+  claim result <= @total
+
+  @counts.get(kind) else 0
+}
+
+// The kinds that the sample has any of.
+pub fn Mix.kinds(self) -> List<Kind> { @counts.keys() }
+
+// How many fruit of this kind are expected among so many of the crop's, rounded down.
+pub fn Mix.expected(self, kind: Kind, among: Size) -> Size {
+  claim result * @total <= among * @count(kind) < (result + 1) * @total
+
+  among.mul_div(@count(kind), @total, :floor) else panic("a share is no more than the whole")
+}
+
+pub data Crop { grower: Text, kilograms: Kilograms, fruit: Size, mix: Mix } where fruit > 0
+
+pub type CropError = no_sample | lighter_than_one_fruit
+
+// Estimates the number of fruit from the sample's mean weight, rounded down.
+pub fn Crop.estimate(
+  grower: Str,
+  kilograms: Kilograms,
+  bands: Bands,
+  sample: [SampledFruit],
+) -> Crop {
+  if sample.is_empty() { fail CropError.no_sample }
+
+  crop_milligrams = kilograms.units * 1000
+  sample_milligrams = sample.sum(fruit => fruit.grams.units)
+  fruit = crop_milligrams.mul_div(sample.size, sample_milligrams, :floor)
+    else panic("each fruit weighs at least a milligram")
+  if fruit == 0 { fail CropError.lighter_than_one_fruit }
+
+  Crop { grower, kilograms, fruit, mix: Mix(bands, sample) }
+}
