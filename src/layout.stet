@@ -1,0 +1,45 @@
+// Which kind each table packs, and who works at it.
+import ./crop { Kind }
+import ./line { Line, Packer, Rate, Table }
+
+// A table that's in use. Its rate is the fruit a minute that it can pack with this crew.
+pub type Lane {
+  pub readonly table: Table,
+  pub readonly kind: Kind,
+  pub readonly crew: List<Packer>,
+  pub readonly rate: Rate,
+} where table.can_pack(kind), 1 <= crew.size <= table.places
+  claim @rate <= @table.rate and @rate <= @crew.sum(packer => packer.rate)
+
+pub fn Lane.new(table: Table, kind: Kind, crew: [Packer]) -> Lane {
+  Lane { table, kind, crew, rate: min(table.rate, crew.sum(packer => packer.rate)) }
+}
+
+// Whether the lanes use only the line's tables and packers, and none of them twice.
+pub fn is_workable(line: Line, lanes: [Lane]) -> Bool {
+  tables = lanes.map(lane => lane.table)
+  packers = lanes.flat_map(lane => lane.crew)
+  tables.all(table => line.tables.has(table) and tables.count(other => other == table) == 1)
+    and packers.all(packer => {
+      line.packers.has(packer) and packers.count(other => other == packer) == 1
+    })
+}
+
+// Where a kind of fruit is dropped.
+pub type Destination = tables(Kind) | bins
+
+pub fn destination(lanes: [Lane], kind: Kind) -> Destination {
+  if lanes.any(lane => lane.kind == kind) { :tables(kind) } else { :bins }
+}
+
+// The fruit a minute that a destination's outlets can take between them.
+pub fn capacity(line: Line, lanes: [Lane], to: Destination) -> Int {
+  match to {
+    :tables(kind) => lanes.filter(lane => lane.kind == kind).sum(lane => lane.rate)
+    :bins => line.bins.sum(bin => bin.rate)
+  }
+}
+
+pub proof fn every_kind_has_somewhere_to_go(line: Line, lanes: [Lane], kind: Kind) {
+  claim capacity(line, lanes, destination(lanes, kind)) > 0
+}
