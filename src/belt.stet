@@ -1,0 +1,79 @@
+// How fast the belt can run for a crop on a set of lanes, and what each outlet then gets.
+import ./crop { Kind, Mix }
+import ./layout { Destination, Lane, capacity, destination }
+import ./line { Line, Rate }
+
+pub type Bottleneck = belt | outlets(Destination)
+
+pub data Pace { belt_rate: Rate, bottleneck: Bottleneck }
+
+// How many of the sampled fruit would be dropped at a destination.
+pub fn sampled(mix: Mix, lanes: [Lane], to: Destination) -> Int {
+  match to {
+    :tables(kind) => mix.count(kind)
+    :bins =>
+      mix.kinds().filter(kind => destination(lanes, kind) == :bins).sum(kind => mix.count(kind))
+  }
+}
+
+// Whether a destination's share of the belt is more than its outlets can take.
+pub spec fn floods(line: Line, mix: Mix, lanes: [Lane], to: Destination, belt_rate: Int) -> Bool {
+  belt_rate * sampled(mix, lanes, to) > capacity(line, lanes, to) * mix.total
+}
+
+// Returns the fastest belt rate that floods nothing, and what stops it from being faster.
+pub fn pace(line: Line, mix: Mix, lanes: [Lane]) -> Pace {
+  claim result.belt_rate <= line.belt_rate
+  claim not floods(line, mix, lanes, :bins, result.belt_rate)
+  claim every lane in lanes {
+    not floods(line, mix, lanes, :tables(lane.kind), result.belt_rate)
+  }
+
+  claim match result.bottleneck {
+    :belt => result.belt_rate == line.belt_rate
+    :outlets(to) => floods(line, mix, lanes, to, result.belt_rate + 1)
+  }
+
+  var pace = Pace { belt_rate: line.belt_rate, bottleneck: :belt }
+  pace = pace.slowed_for(line, mix, lanes, :bins)
+  for lane in lanes { pace = pace.slowed_for(line, mix, lanes, :tables(lane.kind)) }
+  pace
+}
+
+fn Pace.slowed_for(self, line: Line, mix: Mix, lanes: [Lane], to: Destination) -> Pace {
+  limit = rate_limit(@belt_rate, capacity(line, lanes, to), sampled(mix, lanes, to), mix.total)
+  if limit < @belt_rate { Pace { belt_rate: limit, bottleneck: :outlets(to) } } else { self }
+}
+
+// The fastest belt rate, up to `top_rate`, at which `count` of every `total` fruit fit in
+// `capacity`.
+pub fn rate_limit(top_rate: Int, capacity: Int, count: Int, total: Int) -> Int {
+  require top_rate >= 0, capacity >= 0, count >= 0, total > 0
+  claim 0 <= result <= top_rate and result * count <= capacity * total
+  claim result == top_rate or (result + 1) * count > capacity * total
+
+  if i128(top_rate) * count <= i128(capacity) * total { return top_rate }
+  capacity.mul_div(total, count, :floor) else panic("it's less than the top rate")
+}
+
+// The fruit a minute, rounded up, for one of a destination's outlets. They share its fruit in
+// proportion to their rates.
+pub fn flow(
+  line: Line,
+  mix: Mix,
+  lanes: [Lane],
+  to: Destination,
+  belt_rate: Rate,
+  rate: Rate,
+) -> Int {
+  require capacity(line, lanes, to) > 0
+  claim if not floods(line, mix, lanes, to, belt_rate) { result <= rate }
+
+  // The flow isn't understated.
+  claim result * capacity(line, lanes, to) * mix.total >= belt_rate * sampled(mix, lanes, to) * rate
+
+  whole = belt_rate.mul_div(sampled(mix, lanes, to), mix.total, :ceiling)
+    else panic("a share is no more than the whole")
+  whole.mul_div(rate, capacity(line, lanes, to), :ceiling)
+    else panic("a share is no more than the whole")
+}
