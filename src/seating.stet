@@ -1,0 +1,41 @@
+// Finds a table of its own for each of several kinds, which shows that they can be packed at once.
+import graph
+import ./crop { Kind }
+import ./layout { Lane }
+import ./line { Line, Table }
+
+// Returns the position of a different table for each kind, or none if the line hasn't the tables or
+// the packers for that. It disturbs the `previous` lanes as little as it can.
+pub fn home_tables(line: Line, kinds: [Kind], previous: [Lane]) -> List<Size>? {
+  if kinds.size > min(line.tables.size, line.packers.size) { return none }
+
+  // One table that can't do its job costs more than any seating in which they all can.
+  unable = u32(2 * kinds.size + 1)
+  packing = line.tables.map(table => kind_at(table, previous))
+  var costs = List<u32>()
+  for kind in kinds {
+    for at, table in line.tables {
+      costs.push(if table.can_pack(kind) { disturbance(packing[at], kind, kinds) } else { unable })
+    }
+  }
+
+  var homes = List<Size>()
+  for at, column in graph.min_cost_assignment(kinds.size, line.tables.size, costs) {
+    home = column else panic("there are at least as many tables as kinds")
+    if not line.tables[home].can_pack(kinds[at]) { return none }
+    homes.push(home)
+  }
+
+  homes
+}
+
+pub fn kind_at(table: Table, lanes: [Lane]) -> Kind? {
+  lanes.first_where(lane => lane.table.name == table.name)?.kind
+}
+
+// What it costs to give a table the `next` kind. It's best if it has that kind already, and worst
+// if it has to give up another that's still wanted.
+fn disturbance(current: Kind?, next: Kind, wanted: [Kind]) -> u32 {
+  kind = current else return 1
+  if kind == next { 0 } else if wanted.has(kind) { 2 } else { 1 }
+}

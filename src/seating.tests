@@ -1,0 +1,43 @@
+import ./fixtures { kind }
+
+fn line_of(abilities: [List<Text>], packers: Size) -> Line {
+  tables = List.filled_by(abilities.size, at => {
+    Table { name: "T{at}", rate: 100, places: 1, sizes: abilities[at] }
+  })
+
+  fixtures.line(tables, List.filled(packers, 50))
+}
+
+test "a kind leaves a table to the one that has no other" {
+  line = line_of([["A", "B"], ["A"]], 2)
+  previous = [Lane(line.tables[0], kind("A"), [line.packers[0]])]
+  expect home_tables(line, [kind("A")], previous) == [0]
+  expect home_tables(line, [kind("A"), kind("B")], previous) == [1, 0]
+}
+
+test "a kind stays at its table if it can" {
+  line = line_of([["A", "B"], ["A", "B"]], 2)
+  previous = [Lane(line.tables[1], kind("A"), [line.packers[0]])]
+  expect home_tables(line, [kind("A"), kind("B")], previous) == [1, 0]
+}
+
+test "each kind needs a packer" {
+  expect home_tables(line_of([["A"], ["B"]], 1), [kind("A"), kind("B")], []) is none
+  expect home_tables(line_of([], 0), [], []) == []
+}
+
+test "three kinds are seated exactly when it can be done, whatever three tables can pack" {
+  sizes: List<Text> = ["A", "B", "C"]
+  for bits in 0..512 {
+    abilities = List.filled_by(3, table => {
+      sizes.filter(size => ((bits >> (3 * table + size[0] - 'A')) & 1) == 1)
+    })
+
+    can_be_done = ["ABC", "ACB", "BAC", "BCA", "CAB", "CBA"].any(order => {
+      [0, 1, 2].all(table => abilities[table].has(order[table..table + 1]))
+    })
+
+    homes = home_tables(line_of(abilities, 3), sizes.map(size => kind(size)), [])
+    expect (homes is not none) == can_be_done
+  }
+}
