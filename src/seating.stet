@@ -1,5 +1,6 @@
 // Finds a table of its own for each of several kinds, which shows that they can be packed at once.
 import graph
+import random
 import ./crop { Kind }
 import ./layout { Lane }
 import ./line { Line, Table }
@@ -7,15 +8,28 @@ import ./line { Line, Table }
 // Returns the position of a different table for each kind, or none if the line hasn't the tables or
 // the packers for that. It disturbs the `previous` lanes as little as it can.
 pub fn home_tables(line: Line, kinds: [Kind], previous: [Lane]) -> List<Size>? {
+  packing = line.tables.map(table => kind_at(table, previous))
+  cheapest_tables(line, kinds, (kind, table) => disturbance(packing[table], kind, kinds))
+}
+
+// Does the same, but picks among the tables at random.
+pub fn random_home_tables(line: Line, kinds: [Kind], edit rng: random.Rng) -> List<Size>? {
+  cheapest_tables(line, kinds, (_, _) => rng.below(max_cost + 1))
+}
+
+const max_cost = 2
+
+type Cost = Int where 0 <= it <= max_cost
+
+fn cheapest_tables(line: Line, kinds: [Kind], cost: fn(Kind, Size) -> Cost) -> List<Size>? {
   if kinds.size > min(line.tables.size, line.packers.size) { return none }
 
   // One table that can't do its job costs more than any seating in which they all can.
-  unable = u32(2 * kinds.size + 1)
-  packing = line.tables.map(table => kind_at(table, previous))
+  unable = max_cost * kinds.size + 1
   var costs = List<u32>()
   for kind in kinds {
     for at, table in line.tables {
-      costs.push(if table.can_pack(kind) { disturbance(packing[at], kind, kinds) } else { unable })
+      costs.push(u32(if table.can_pack(kind) { cost(kind, at) } else { unable }))
     }
   }
 
@@ -35,7 +49,7 @@ pub fn kind_at(table: Table, lanes: [Lane]) -> Kind? {
 
 // What it costs to give a table the `next` kind. It's best if it has that kind already, and worst
 // if it has to give up another that's still wanted.
-fn disturbance(current: Kind?, next: Kind, wanted: [Kind]) -> u32 {
+fn disturbance(current: Kind?, next: Kind, wanted: [Kind]) -> Cost {
   kind = current else return 1
   if kind == next { 0 } else if wanted.has(kind) { 2 } else { 1 }
 }

@@ -1,0 +1,124 @@
+// Looks for the layout that lets the belt run fastest, by simulated annealing: it tries small
+// changes at random, and keeps those that help, and early on some that don't. A common kind loads
+// its tables the most, so that's where tables and packers end up. It may miss the very best layout.
+import random
+import ./belt
+import ./crop { Kind, Mix }
+import ./draft { Draft, Move }
+import ./layout { Lane }
+import ./line { Line }
+import ./seating
+
+// Switching every table and moving every packer is only worth it for this share of the belt rate.
+// Each change has to earn its part of that, so that people aren't moved for next to nothing.
+const cost_of_changing_everything = 0.05
+
+// The tests compare what these settings find with an exhaustive search.
+const rounds = 4
+const moves_per_table_or_packer = 250
+const first_temperature = 0.1
+const last_temperature = 0.001
+const sharpness = 32  // The higher it is, the closer a smooth score is to the exact one.
+
+// Returns lanes that pack each of the kinds, which have to fit on the line together. The same
+// input always gives the same lanes.
+pub fn best_lanes(line: Line, mix: Mix, kinds: [Kind], previous: [Lane]) -> List<Lane> {
+  claim layout.is_workable(line, result)
+
+  if kinds.is_empty() { return [] }
+
+  homes = seating.home_tables(line, kinds, previous) else panic("the kinds fit on the line")
+  start = Draft(line, kinds, homes, previous)
+  goal = Goal(line, mix, kinds, start.lanes())
+  var best = start, rng = random.new(0)
+  for _ in 0..rounds {
+    anneal(line, goal, copy best, edit best, edit rng)
+
+    // If the tables' abilities are narrow, some layouts can't be reached a move at a time.
+    other_homes =
+      seating.random_home_tables(line, kinds, edit rng) else panic("the kinds fit on the line")
+    anneal(line, goal, Draft(line, kinds, other_homes, previous), edit best, edit rng)
+  }
+
+  lanes = best.lanes()
+  if not layout.is_workable(line, lanes) { panic("the search used a table or a packer twice") }
+  lanes
+}
+
+// What a draft is judged by. A load is the minutes that each fruit on the belt costs, so the
+// largest load sets the belt rate.
+type Goal {
+  shares: List<F64>,  // each job's share of the fruit
+  least_load: F64,    // that of the belt or the bins, which no layout can improve on
+  change_cost: F64,
+}
+
+fn Goal.new(line: Line, mix: Mix, kinds: [Kind], lanes: [Lane]) -> Goal {
+  bin_share = F64(belt.sampled(mix, lanes, :bins)) / F64(mix.total)
+  bin_load = bin_share / F64(layout.capacity(line, lanes, :bins))
+  Goal {
+    shares: kinds.map(kind => F64(mix.count(kind)) / F64(mix.total)),
+    least_load: max(1.0 / F64(line.belt_rate), bin_load),
+    change_cost: cost_of_changing_everything / F64(line.tables.size + line.packers.size),
+  }
+}
+
+// Lower is better. A difference of 0.01 is about 1% of the belt rate.
+data Score {
+  exact: F64,
+
+  // This also counts the jobs that are nearly the busiest, so that the search has a slope to follow
+  // when several of them have to be helped before the belt can go faster.
+  smooth: F64,
+}
+
+// Returns none if a job has no packer.
+fn Goal.score(self, draft: Draft) -> Score? {
+  var largest = @least_load
+  for job, capacity in draft.capacities {
+    if capacity == 0 { return none }
+    largest = max(largest, @shares[job] / F64(capacity))
+  }
+
+  var crowding = (@least_load / largest).powi(sharpness)
+  for job, capacity in draft.capacities {
+    crowding += (@shares[job] / (F64(capacity) * largest)).powi(sharpness)
+  }
+
+  exact = largest.ln() + @change_cost * F64(draft.changes)
+  Score { exact, smooth: exact + crowding.ln() / F64(sharpness) }
+}
+
+// Wanders from `draft`, and replaces `best` whenever it meets a better draft.
+fn anneal(line: Line, goal: Goal, take draft: Draft, edit best: Draft, edit rng: random.Rng) {
+  var score = goal.score(draft) else panic("each job starts with a packer")
+  var best_score = goal.score(best)?.exact else panic("each job starts with a packer")
+  var temperature = first_temperature
+  moves = moves_per_table_or_packer * (line.tables.size + line.packers.size)
+  cooling = (last_temperature / first_temperature).pow(1.0 / F64(moves))
+
+  for _ in 0..moves {
+    temperature *= cooling
+    undo = draft.apply(random_move(line, goal.shares.size, edit rng)) else continue
+    allowance = -temperature * (1.0 - rng.float()).ln()
+    if goal.score(draft) is some(next) and next.smooth <= score.smooth + allowance {
+      score = next
+      if score.exact < best_score { (best, best_score) = (copy draft, score.exact) }
+    } else {
+      _ = draft.apply(undo) else panic("a move can be undone")
+    }
+  }
+}
+
+fn random_move(line: Line, jobs: Size, edit rng: random.Rng) -> Move {
+  packer = rng.below(line.packers.size)
+  table = rng.below(line.tables.size)
+  match rng.below(12) {
+    0 => :send(packer, none)
+    1..=4 => :send(packer, table)
+    5..=7 => :swap_packers(packer, rng.below(line.packers.size))
+    8..=9 => :switch_table(table, rng.below(jobs))
+    10 => :swap_jobs(table, rng.below(line.tables.size))
+    else => :swap_lanes(table, rng.below(line.tables.size))
+  }
+}

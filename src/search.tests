@@ -1,0 +1,116 @@
+import ./fixtures { kind }
+import ./line { Table }
+
+fn alike_tables(count: Size, places: Int = 1) -> List<Table> {
+  List.filled_by(count, at => Table { name: "T{at}", rate: 200, places })
+}
+
+fn first_kinds(count: Size) -> List<Kind> { fixtures.sizes[..count].map(size => kind(size)) }
+
+fn tables_for(lanes: [Lane], size: Str) -> Int { lanes.count(lane => lane.kind == kind(size)) }
+
+test "a common size gets more tables" {
+  line = fixtures.line(alike_tables(6), List.filled(6, 50))
+  mix = fixtures.mix([3, 2, 1])
+  lanes = best_lanes(line, mix, first_kinds(3), [])
+  expect [tables_for(lanes, "A"), tables_for(lanes, "B"), tables_for(lanes, "C")] == [3, 2, 1]
+  expect belt.pace(line, mix, lanes).belt_rate == 300
+}
+
+test "packers who wouldn't speed up the belt are left spare" {
+  line = fixtures.line(alike_tables(6), List.filled(6, 50), belt_rate: 200)
+  expect best_lanes(line, fixtures.mix([1, 1]), first_kinds(2), []).size == 4
+}
+
+test "when a kind is finished its table switches, and nobody else is moved" {
+  line = fixtures.line(alike_tables(5), List.filled(5, 50))
+  mix = fixtures.mix([2, 3, 1])
+  sizes = ["B", "C", "A", "B", "A"]
+  previous = List.filled_by(5, at => Lane(line.tables[at], kind(sizes[at]), [line.packers[at]]))
+  var expected = copy previous
+  expected[1] = Lane(line.tables[1], kind("B"), [line.packers[1]])
+  expect best_lanes(line, mix, first_kinds(2), previous) == expected
+}
+
+// The best belt rate, by trying each kind at each table with each packer at each table. It's 0 if
+// the kinds can't all be packed.
+fn exhaustive_rate(line: Line, counts: [Int]) -> Int {
+  tables = line.tables.size
+  var best = 0
+  for posts in 0..(tables + 1).pow(line.packers.size) {
+    var crews = List.filled(tables + 1, 0), rates = List.filled(tables + 1, 0)
+    for at, packer in line.packers {
+      post = digit(posts, at, tables + 1)
+      crews[post] += 1
+      rates[post] += packer.rate
+    }
+
+    if any at in 0..tables { crews[at] > line.tables[at].places } { continue }
+
+    for jobs in 0..counts.size.pow(tables) {
+      var capacities = List.filled(counts.size, 0)
+      for at, table in line.tables {
+        job = digit(jobs, at, counts.size)
+        if table.can_pack(kind(fixtures.sizes[job])) {
+          capacities[job] += min(table.rate, rates[at])
+        }
+      }
+
+      var rate: Int = line.belt_rate
+      for job, count in counts { rate = min(rate, capacities[job] * counts.sum() / count) }
+      best = max(best, rate)
+    }
+  }
+
+  best
+}
+
+fn digit(number: Int, place: Int, base: Int) -> Int { number / base.pow(place) % base }
+
+fn random_line(edit rng: random.Rng, tables: Size, packers: Size) -> Line {
+  fixtures.line(
+    List.filled_by(tables, at => Table {
+      name: "T{at}",
+      rate: rng.between(60, 200),
+      places: 1 + rng.below(3),
+      sizes: fixtures.sizes.filter(_ => rng.chance(0.7)),
+    }),
+    List.filled_by(packers, _ => rng.between(30, 90)),
+  )
+}
+
+fn found_rate(line: Line, counts: [Int]) -> Int {
+  mix = fixtures.mix(counts)
+  belt.pace(line, mix, best_lanes(line, mix, first_kinds(counts.size), [])).belt_rate
+}
+
+test "on small lines, the belt rate is within 1% of the best there is" {
+  set_time_limit(120s)
+  var rng = random.new(each(0..60))
+  line = random_line(edit rng, 4, 5)
+  counts = List.filled_by(2 + rng.below(3), _ => rng.between(1, 50))
+  best = exhaustive_rate(line, counts)
+  if best == 0 {
+    expect seating.home_tables(line, first_kinds(counts.size), []) is none
+  } else {
+    expect best * 99 <= found_rate(line, counts) * 100 <= best * 100
+  }
+}
+
+test "a layout is found that needs three tables to trade kinds at once" {
+  abilities: List<List<Text>> = [["A", "B"], ["B", "C"], ["C", "A"]]
+  tables = List.filled_by(3, at => {
+    Table { name: "T{at}", rate: 50 * (at + 1), places: 1, sizes: abilities[at] }
+  })
+
+  line = fixtures.line(tables, [200, 200, 200])
+  expect found_rate(line, [1, 2, 3]) == 300 and found_rate(line, [3, 1, 2]) == 300
+}
+
+test "on large lines that are short of packers, 97% of their speed is used" {
+  set_time_limit(120s)
+  var rng = random.new(each(0..4))
+  line = Line { ..random_line(edit rng, 30, 45), belt_rate: 10_000 }
+  counts = List.filled_by(4, _ => rng.between(1, 50))
+  expect found_rate(line, counts) * 100 >= line.packers.sum(packer => packer.rate) * 97
+}
