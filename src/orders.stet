@@ -1,0 +1,75 @@
+// Export orders, and how far one crop gets toward filling each.
+import ./bands { PerTray }
+import ./crop { Kind, Mix }
+
+pub type Trays = Int where 0 <= it <= 1_000_000_000
+
+// `trays` is how many it still needs.
+pub data Order { name: Text, kind: Kind, per_tray: PerTray, trays: Trays }
+
+// An order's progress in one crop. Each crop starts its own from nothing, and only whole trays are
+// carried on to the next, which is what keeps two growers' fruit out of one tray.
+pub type Filling {
+  pub readonly order: Order,
+  pub readonly sampled: Size,  // how many of the sample are of the order's kind
+  pub readonly sample_size: Size,
+  pub readonly passed: Size = 0,  // the fruit of every kind that went by while it was being packed
+}
+  claim @sampled <= @sample_size and @sample_size > 0
+
+  // It's never sent a fruit more than it needs.
+  claim @passed * @sampled < (@order.trays * @order.per_tray + 1) * @sample_size
+
+pub fn Filling.new(order: Order, mix: Mix) -> Filling {
+  Filling { order, sampled: mix.count(order.kind), sample_size: mix.total }
+}
+
+// The fruit that the order would have, rounded down, once this many more have gone by.
+fn Filling.fruit_after(self, more: Size) -> Size {
+  claim result * @sample_size <= (@passed + more) * @sampled < (result + 1) * @sample_size
+
+  (@passed + more).mul_div(@sampled, @sample_size, :floor)
+    else panic("a share is no more than the whole")
+}
+
+pub fn Filling.trays(self) -> Trays {
+  claim result <= @order.trays
+
+  // These are the whole trays, and all of the whole trays, that its fruit makes.
+  claim result * @order.per_tray * @sample_size <= @passed * @sampled
+  claim (result + 1) * @order.per_tray * @sample_size > @passed * @sampled
+
+  @fruit_after(0) / @order.per_tray
+}
+
+// The fruit in a part tray, which doesn't count.
+pub fn Filling.loose_fruit(self) -> Size { @fruit_after(0) % @order.per_tray }
+
+pub fn Filling.is_full(self) -> Bool { @trays() == @order.trays }
+
+pub fn Filling.can_gain_a_tray(self, fruit_left: Size) -> Bool {
+  not @is_full() and @fruit_after(fruit_left) / @order.per_tray > @trays()
+}
+
+pub spec fn Filling.has_room_for(self, more: Int) -> Bool {
+  (@passed + more) * @sampled < (@order.trays * @order.per_tray + 1) * @sample_size
+}
+
+// How many more fruit go by before the order is full, or `fruit_left` if they run out first.
+pub fn Filling.fruit_until_full(self, fruit_left: Size) -> Size {
+  require not @is_full()
+  claim result <= fruit_left and @has_room_for(result)
+  claim result > 0 or fruit_left == 0
+
+  needed = @order.trays * @order.per_tray
+  if @fruit_after(fruit_left) < needed { return fruit_left }
+
+  all_told = needed.mul_div(@sample_size, @sampled, :ceiling) else panic("it fills in time")
+  all_told - @passed
+}
+
+pub fn Filling.after(self, more: Size) -> Filling {
+  proved require @has_room_for(more)
+
+  Filling { ..self, passed: @passed + more }
+}
