@@ -42,6 +42,8 @@ pub fn Filling.trays(self) -> Trays {
   @fruit_after(0) / @order.per_tray
 }
 
+pub spec fn Filling.fruit_in_trays(self) -> Int { @trays() * @order.per_tray }
+
 // The fruit in a part tray, which doesn't count.
 pub fn Filling.loose_fruit(self) -> Size { @fruit_after(0) % @order.per_tray }
 

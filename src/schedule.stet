@@ -1,0 +1,148 @@
+// Which orders are being packed in each part of a crop. That depends on how much fruit has gone by,
+// and not on how fast it went, so it's settled before any table or packer is assigned.
+import ./crop { Crop, Kind }
+import ./line { Line }
+import ./orders { Filling, Order }
+import ./seating
+
+// A stretch of the crop that ends when an order is full, or when the fruit runs out.
+pub data Span {
+  fruit: Size,
+  serving: List<Size>,  // positions in the list of orders
+}
+
+pub data Schedule {
+  spans: List<Span>,
+  fillings: List<Filling>,  // one for each order, as it stands at the crop's end
+}
+
+// The fruit that's in the counted trays of one kind.
+pub spec fn fruit_in_trays(fillings: [Filling], kind: Kind) -> Int {
+  fillings.sum(filling => if filling.order.kind == kind { filling.fruit_in_trays() } else { 0 })
+}
+
+pub fn schedule(line: Line, crop: Crop, orders: [Order]) -> Schedule {
+  claim result.spans.sum(span => span.fruit) == crop.fruit
+  claim are_for(result.fillings, orders, crop)
+
+  // The trays can all be filled from this grower's fruit alone, with no fruit counted twice.
+  claim every kind: Kind {
+    fruit_in_trays(result.fillings, kind) * crop.mix.total <= crop.fruit * crop.mix.count(kind)
+  } by {
+    trays_fit(result.fillings, crop, kind)
+  }
+
+  var fillings = orders.map(order => Filling(order, crop.mix))
+  var spans = List<Span>(), fruit_left = crop.fruit
+  while fruit_left > 0 {
+    invariant spans.sum(span => span.fruit) + fruit_left == crop.fruit
+    invariant are_for(fillings, orders, crop)
+    invariant every kind: Kind { passed_for(fillings, kind) + fruit_left <= crop.fruit }
+    decreases fruit_left
+
+    span = run_span(line, edit fillings, fruit_left)
+    fruit_left -= span.fruit
+    spans.push(span)
+  }
+
+  Schedule { spans, fillings }
+}
+
+// Packs until the next order is full, or there's no fruit left.
+fn run_span(line: Line, edit fillings: List<Filling>, fruit_left: Size) -> Span {
+  require fruit_left > 0
+  claim 0 < result.fruit <= fruit_left
+  claim same_orders(fillings, old fillings)
+  claim every kind: Kind {
+    passed_for(fillings, kind) <= passed_for(old fillings, kind) + result.fruit
+  }
+
+  serving = orders_to_serve(line, fillings, fruit_left)
+  var fruit = fruit_left
+  for done, at in serving {
+    invariant 0 < fruit <= fruit_left
+    invariant every i in 0..done { fillings[serving[i]].has_room_for(fruit) }
+
+    fruit = fillings[at].fruit_until_full(fruit)
+  }
+
+  for done, at in serving {
+    invariant same_orders(fillings, old fillings)
+    invariant every i in done..serving.size { fillings[serving[i]].has_room_for(fruit) }
+    invariant every kind: Kind {
+      passed_for(fillings, kind) <= passed_for(old fillings, kind) + fruit
+    }
+
+    invariant every i in done..serving.size {
+      passed_for(fillings, fillings[serving[i]].order.kind)
+        == passed_for(old fillings, fillings[serving[i]].order.kind)
+    }
+
+    fillings[at] = fillings[at].after(fruit)
+  }
+
+  Span { fruit, serving }
+}
+
+// Goes down the orders, and takes each one that can still get a tray from this crop, if the line
+// can pack it along with those above it. A kind's fruit goes to one order at a time.
+fn orders_to_serve(line: Line, fillings: [Filling], fruit_left: Size) -> List<Size> {
+  claim every at in result { at < fillings.size and not fillings[at].is_full() }
+  claim every i in 0..result.size {
+    every j in 0..i {
+      fillings[result[i]].order.kind != fillings[result[j]].order.kind
+    }
+  }
+
+  var serving = List<Size>(), kinds = List<Kind>()
+  for at, filling in fillings {
+    invariant every served in serving { served < at and not fillings[served].is_full() }
+    invariant every served in serving { kinds.has(fillings[served].order.kind) }
+    invariant every i in 0..serving.size {
+      every j in 0..i {
+        fillings[serving[i]].order.kind != fillings[serving[j]].order.kind
+      }
+    }
+
+    kind = filling.order.kind
+    if not filling.can_gain_a_tray(fruit_left) or kinds.has(kind) { continue }
+    if seating.home_tables(line, copy kinds + [kind], []) is none { continue }
+
+    serving.push(at)
+    kinds.push(kind)
+  }
+
+  serving
+}
+
+pub spec fn are_for(fillings: [Filling], orders: [Order], crop: Crop) -> Bool {
+  fillings.size == orders.size and every at in 0..orders.size {
+    fillings[at].order == orders[at]
+      and fillings[at].sampled == crop.mix.count(orders[at].kind)
+      and fillings[at].sample_size == crop.mix.total
+  }
+}
+
+spec fn same_orders(a: [Filling], b: [Filling]) -> Bool {
+  a.size == b.size and every at in 0..a.size {
+    a[at].order == b[at].order
+      and a[at].sampled == b[at].sampled
+      and a[at].sample_size == b[at].sample_size
+  }
+}
+
+// The fruit that went by while any order of this kind was being packed.
+spec fn passed_for(fillings: [Filling], kind: Kind) -> Int {
+  fillings.sum(filling => if filling.order.kind == kind { filling.passed } else { 0 })
+}
+
+proof fn trays_fit(fillings: [Filling], crop: Crop, kind: Kind) {
+  require every filling in fillings {
+    filling.sampled == crop.mix.count(filling.order.kind) and filling.sample_size == crop.mix.total
+  }
+
+  claim fruit_in_trays(fillings, kind) * crop.mix.total
+    <= passed_for(fillings, kind) * crop.mix.count(kind)
+
+  if fillings.size > 0 { trays_fit(fillings[..fillings.size - 1], crop, kind) }
+}
