@@ -25,6 +25,12 @@ pub fn is_workable(line: Line, lanes: [Lane]) -> Bool {
     })
 }
 
+// Whether each of the kinds has a lane, and no other kind does.
+pub fn packs_exactly(lanes: [Lane], kinds: [Kind]) -> Bool {
+  kinds.all(kind => lanes.any(lane => lane.kind == kind))
+    and lanes.all(lane => kinds.has(lane.kind))
+}
+
 // Where a kind of fruit is dropped.
 pub type Destination = tables(Kind) | bins
 

@@ -40,3 +40,10 @@ test "a table or a packer can't be used twice, or come from another line" {
   expect not is_workable(Line { ..line, tables: [] }, [first])
   expect not is_workable(Line { ..line, packers: [] }, [first])
 }
+
+test "lanes pack exactly the kinds that they have" {
+  lanes = [lane(two_tables(), 0, "A", [0]), lane(two_tables(), 1, "B", [1])]
+  expect packs_exactly(lanes, [kind("B"), kind("A")])
+  expect not packs_exactly(lanes, [kind("A")])
+  expect not packs_exactly(lanes[..1], [kind("A"), kind("B")])
+}

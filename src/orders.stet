@@ -47,6 +47,9 @@ pub spec fn Filling.fruit_in_trays(self) -> Int { @trays() * @order.per_tray }
 // The fruit in a part tray, which doesn't count.
 pub fn Filling.loose_fruit(self) -> Size { @fruit_after(0) % @order.per_tray }
 
+// What's left of the order for the next crop.
+pub fn Filling.remainder(self) -> Order { Order { ..@order, trays: @order.trays - @trays() } }
+
 pub fn Filling.is_full(self) -> Bool { @trays() == @order.trays }
 
 pub fn Filling.can_gain_a_tray(self, fruit_left: Size) -> Bool {

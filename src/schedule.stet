@@ -16,6 +16,15 @@ pub data Schedule {
   fillings: List<Filling>,  // one for each order, as it stands at the crop's end
 }
 
+// Whether the trays can all be filled from this grower's fruit alone, with none counted twice.
+pub spec fn fit_in(fillings: [Filling], crop: Crop) -> Bool {
+  every kind: Kind { fit_for(fillings, crop, kind) }
+}
+
+pub spec fn fit_for(fillings: [Filling], crop: Crop, kind: Kind) -> Bool {
+  fruit_in_trays(fillings, kind) * crop.mix.total <= crop.fruit * crop.mix.count(kind)
+}
+
 // The fruit that's in the counted trays of one kind.
 pub spec fn fruit_in_trays(fillings: [Filling], kind: Kind) -> Int {
   fillings.sum(filling => if filling.order.kind == kind { filling.fruit_in_trays() } else { 0 })
@@ -24,12 +33,10 @@ pub spec fn fruit_in_trays(fillings: [Filling], kind: Kind) -> Int {
 pub fn schedule(line: Line, crop: Crop, orders: [Order]) -> Schedule {
   claim result.spans.sum(span => span.fruit) == crop.fruit
   claim are_for(result.fillings, orders, crop)
-
-  // The trays can all be filled from this grower's fruit alone, with no fruit counted twice.
-  claim every kind: Kind {
-    fruit_in_trays(result.fillings, kind) * crop.mix.total <= crop.fruit * crop.mix.count(kind)
-  } by {
-    trays_fit(result.fillings, crop, kind)
+  claim fit_in(result.fillings, crop) by {
+    prove every kind: Kind { fit_for(result.fillings, crop, kind) } by {
+      trays_fit(result.fillings, crop, kind)
+    }
   }
 
   var fillings = orders.map(order => Filling(order, crop.mix))

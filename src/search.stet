@@ -23,10 +23,15 @@ const sharpness = 32  // The higher it is, the closer a smooth score is to the e
 // Returns lanes that pack each of the kinds, which have to fit on the line together. The same
 // input always gives the same lanes.
 pub fn best_lanes(line: Line, mix: Mix, kinds: [Kind], previous: [Lane]) -> List<Lane> {
-  claim layout.is_workable(line, result)
+  claim layout.is_workable(line, result) and layout.packs_exactly(result, kinds)
 
-  if kinds.is_empty() { return [] }
+  lanes: List<Lane> = if kinds.is_empty() { [] } else { search(line, mix, kinds, previous) }
+  if not layout.is_workable(line, lanes) { panic("the search used a table or a packer twice") }
+  if not layout.packs_exactly(lanes, kinds) { panic("the search left a kind with no table") }
+  lanes
+}
 
+fn search(line: Line, mix: Mix, kinds: [Kind], previous: [Lane]) -> List<Lane> {
   homes = seating.home_tables(line, kinds, previous) else panic("the kinds fit on the line")
   start = Draft(line, kinds, homes, previous)
   goal = Goal(line, mix, kinds, start.lanes())
@@ -40,9 +45,7 @@ pub fn best_lanes(line: Line, mix: Mix, kinds: [Kind], previous: [Lane]) -> List
     anneal(line, goal, Draft(line, kinds, other_homes, previous), edit best, edit rng)
   }
 
-  lanes = best.lanes()
-  if not layout.is_workable(line, lanes) { panic("the search used a table or a packer twice") }
-  lanes
+  best.lanes()
 }
 
 // What a draft is judged by. A load is the minutes that each fruit on the belt costs, so the

@@ -1,0 +1,118 @@
+// The day's plan: each crop in turn, with lanes and a belt rate for each of its stages.
+import ./belt { Pace }
+import ./crop { Crop, Mix }
+import ./layout { Lane }
+import ./line { Line }
+import ./orders { Filling, Order }
+import ./schedule { Span }
+import ./search
+
+// Flows are in fruit a minute.
+pub data Stage {
+  span: Span,
+  lanes: List<Lane>,
+  pace: Pace,
+  lane_flows: List<Int>,
+  bin_flows: List<Int>,
+}
+
+pub data CropPlan { crop: Crop, stages: List<Stage>, fillings: List<Filling> }
+
+pub data Plan {
+  crops: List<CropPlan>,
+  still_open: List<Order>,  // each order, with the trays that it lacks at the end of the day
+}
+
+pub spec fn Stage.is_safe(self, line: Line, mix: Mix) -> Bool {
+  layout.is_workable(line, @lanes)
+    and @pace.belt_rate <= line.belt_rate
+    and not belt.floods(line, mix, @lanes, :bins, @pace.belt_rate)
+    and (every lane in @lanes {
+      not belt.floods(line, mix, @lanes, :tables(lane.kind), @pace.belt_rate)
+    })
+    and @lane_flows.size == @lanes.size
+    and (every at in 0..@lanes.size { @lane_flows[at] <= @lanes[at].rate })
+    and @bin_flows.size == line.bins.size
+    and (every at in 0..line.bins.size { @bin_flows[at] <= line.bins[at].rate })
+}
+
+// The crops are run in the order given, and the orders that are listed first are served first.
+pub fn plan_day(line: Line, crops: [Crop], orders: [Order]) -> Plan {
+  claim result.crops.map(planned => planned.crop) == crops
+  claim every planned in result.crops {
+    every stage in planned.stages { stage.is_safe(line, planned.crop.mix) }
+  }
+
+  claim every planned in result.crops { schedule.fit_in(planned.fillings, planned.crop) }
+
+  // No order gets more trays than it asked for, and what it's said to lack is the rest.
+  claim result.still_open.size == orders.size
+  claim every at in 0..orders.size {
+    trays_for(result.crops, at) + result.still_open[at].trays == orders[at].trays
+  }
+
+  var plans = List<CropPlan>(), still_open = copy orders, previous = List<Lane>()
+  for done, crop in crops {
+    invariant plans.map(planned => planned.crop) == crops[..done]
+    invariant every planned in plans {
+      every stage in planned.stages { stage.is_safe(line, planned.crop.mix) }
+    }
+
+    invariant every planned in plans { schedule.fit_in(planned.fillings, planned.crop) }
+    invariant still_open.size == orders.size
+    invariant every at in 0..orders.size {
+      trays_for(plans, at) + still_open[at].trays == orders[at].trays
+    }
+
+    planned = plan_crop(line, crop, still_open, edit previous)
+    still_open = planned.fillings.map(filling => filling.remainder())
+    plans.push(planned)
+  }
+
+  Plan { crops: plans, still_open }
+}
+
+pub spec fn trays_for(plans: [CropPlan], order: Int) -> Int {
+  plans.sum(planned => if planned.fillings.get(order) is some(filling) {
+    filling.trays()
+  } else {
+    0
+  })
+}
+
+// `lanes` is how the line was left, and the crop's stages change it as little as they can.
+fn plan_crop(line: Line, crop: Crop, orders: [Order], edit lanes: List<Lane>) -> CropPlan {
+  claim result.crop == crop and schedule.are_for(result.fillings, orders, crop)
+  claim schedule.fit_in(result.fillings, result.crop)
+  claim every stage in result.stages { stage.is_safe(line, result.crop.mix) }
+
+  scheduled = schedule.schedule(line, crop, orders)
+  var stages = List<Stage>()
+  for span in scheduled.spans {
+    invariant every stage in stages { stage.is_safe(line, crop.mix) }
+    invariant stages.is_empty() or layout.is_workable(line, lanes)
+
+    // If an order gives way to another of its kind, there's nothing to switch.
+    kinds = span.serving.map(at => orders[at].kind)
+    if stages.is_empty() or not layout.packs_exactly(lanes, kinds) {
+      lanes = search.best_lanes(line, crop.mix, kinds, lanes)
+    }
+
+    stages.push(Stage(line, crop.mix, span, lanes))
+  }
+
+  CropPlan { crop, stages, fillings: scheduled.fillings }
+}
+
+fn Stage.new(line: Line, mix: Mix, span: Span, lanes: [Lane]) -> Stage {
+  proved require layout.is_workable(line, lanes)
+  claim result.is_safe(line, mix)
+
+  pace = belt.pace(line, mix, lanes)
+  lane_flows = lanes.map(lane => {
+    belt.flow(line, mix, lanes, :tables(lane.kind), pace.belt_rate, lane.rate)
+  })
+
+  bin_flows = line.bins.map(bin => belt.flow(line, mix, lanes, :bins, pace.belt_rate, bin.rate))
+  Stage { span, lanes, pace, lane_flows, bin_flows }
+}

@@ -1,0 +1,108 @@
+import ./fixtures { kind }
+import ./line { Table }
+import ./orders { Trays }
+
+fn four_tables() -> Line {
+  tables = List.filled_by(4, at => Table { name: "T{at}", rate: 100, places: 1 })
+  fixtures.line(tables, [50, 50, 50, 50])
+}
+
+fn crop(fruit: Size, counts: [Int]) -> Crop {
+  Crop { grower: "G", kilograms: 1, fruit, mix: fixtures.mix(counts) }
+}
+
+fn order(size: Str, trays: Trays) -> Order {
+  Order { name: size, kind: kind(size), per_tray: 10, trays }
+}
+
+test "when an order is full, its tables switch and the belt speeds up" {
+  plan = plan_day(four_tables(), [crop(1000, [1, 1])], [order("A", 10), order("B", 99)])
+  stages = plan.crops[0].stages
+  expect stages.map(stage => Int(stage.pace.belt_rate)) == [200, 400]
+  expect stages[1].lanes.all(lane => lane.kind == kind("B"))
+  expect stages[1].lane_flows == [50, 50, 50, 50] and stages[1].bin_flows == [200]
+}
+
+test "two growers' part trays don't add up to a whole one" {
+  plan = plan_day(four_tables(), [crop(19, [1]), crop(19, [1])], [order("A", 3)])
+  expect plan.crops.all(planned => planned.fillings[0].trays() == 1)
+  expect plan.still_open == [order("A", 1)]
+}
+
+test "an order that one crop filled takes nothing from the next" {
+  plan = plan_day(four_tables(), [crop(30, [1]), crop(30, [1])], [order("A", 3)])
+  expect plan.crops[1].stages.size == 1 and plan.crops[1].stages[0].lanes.is_empty()
+}
+
+test "the lanes stay as they are for the next order of a kind, and for a crop like the last" {
+  orders = [order("A", 5), order("A", 999), order("B", 999)]
+  plan = plan_day(four_tables(), [crop(1000, [3, 1]), crop(1000, [3, 1])], orders)
+  stages = plan.crops.flat_map(planned => planned.stages)
+  expect stages.size == 3 and stages.all(stage => stage.lanes == stages[0].lanes)
+}
+
+type Small = Int where 0 <= it <= 3
+type Speed = Int where 1 <= it <= 300
+data AnyTable { rate: Speed, extra_places: Small, cannot_pack: Small? }
+data AnyCrop { fruit: u8, counts: [Small; 4] }
+
+fn any_line(tables: [AnyTable], packers: [Speed], belt_rate: Speed, bin_rate: Speed) -> Line {
+  named = List.filled_by(tables.size, at => Table {
+    name: "T{at}",
+    rate: tables[at].rate,
+    places: 1 + tables[at].extra_places,
+    sizes: fixtures.sizes.filter(size => fixtures.sizes.find(size) != tables[at].cannot_pack),
+  })
+
+  fixtures.line(named, packers.map(rate => Int(rate)), belt_rate, bin_rate)
+}
+
+// This works from the line and the sample, and calls nothing that the plan was made with.
+test "on any line, the outlets carry the whole belt, and the trays come from fruit that they got" (
+  tables: [AnyTable?; 4],
+  packers: [Speed?; 5],
+  rates: (Speed, Speed),
+  crops: [AnyCrop; 2],
+  wanted: [(Small, Small); 4],
+) {
+  set_time_limit(120s)
+  line = any_line(tables.filter_map(x => x), packers.filter_map(x => x), rates.0, rates.1)
+  counts = crops.map(given => [given.counts[0] + 1] + given.counts[1..].map(count => Int(count)))
+  runs = List.filled_by(2, at => crop(Int(crops[at].fruit) + 1, counts[at]))
+  plan = plan_day(line, runs, wanted.map(((size, trays)) => order(fixtures.sizes[size], trays)))
+
+  for at, planned in plan.crops {
+    total = counts[at].sum()
+    for stage in planned.stages {
+      var binned = 0
+      for size, count in counts[at] {
+        var flow = 0
+        for position, lane in stage.lanes {
+          if lane.kind != kind(fixtures.sizes[size]) { continue }
+          lane_flow = stage.lane_flows[position]
+          expect lane_flow <= min(lane.table.rate, lane.crew.sum(packer => packer.rate))
+          flow += lane_flow
+        }
+
+        if flow == 0 {
+          binned += count
+        } else {
+          expect flow * total >= stage.pace.belt_rate * count
+        }
+      }
+
+      expect stage.pace.belt_rate * binned <= stage.bin_flows[0] * total <= rates.1 * total
+    }
+
+    for size, count in counts[at] {
+      packed = kind(fixtures.sizes[size])
+      passed = planned.stages
+        .filter(stage => stage.lanes.any(lane => lane.kind == packed))
+        .sum(stage => stage.span.fruit)
+      trays = planned.fillings
+        .filter(filling => filling.order.kind == packed)
+        .sum(filling => filling.trays())
+      expect trays * 10 * total <= passed * count
+    }
+  }
+}
