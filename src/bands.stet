@@ -1,4 +1,5 @@
 // The size bands that the grader sorts fruit into by weight.
+import json { Json }
 
 // The upper limits in this program are far beyond any packhouse. They keep its arithmetic exact.
 pub type Grams = Decimal(3) where 0 <= it <= 1_000_000
@@ -7,6 +8,8 @@ pub type PerTray = Int where 1 <= it <= 1_000_000
 // A band runs from its own weight up to the next band's, so bands can't overlap or leave a gap.
 // One with no tray count, such as undersize, is never packed.
 pub data Band { name: Text, from_grams: Grams, per_tray: PerTray? = none }
+
+Band is Json
 
 // The bands, lightest first.
 pub type Bands { pub readonly list: List<Band> }

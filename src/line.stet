@@ -1,4 +1,6 @@
 // The grading line and the people on it. Its outlets are packing tables and bulk bins.
+import csv
+import json { Json }
 import ./bands { Bands }
 import ./crop { Kind }
 
@@ -17,6 +19,10 @@ pub data Table {
 pub data Bin { name: Text, rate: Rate }
 
 pub data Packer { name: Text, rate: Rate }
+
+Table is Json
+Bin is Json
+Packer is csv.Csv { name as "packer" }
 
 pub data Line {
   belt_rate: Rate,  // its top rate

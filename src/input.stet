@@ -1,0 +1,125 @@
+// Reads and checks the manager's files.
+import csv
+import json { Json }
+import ./bands { Band, Bands }
+import ./line { Bin, Line, Packer, Rate, Table }
+
+pub table File | file_name: Str {
+  line         | "line.json"
+  packers      | "packers.csv"
+}
+
+pub data Mistake { file: File, line: Int? = none, problem: Text }
+
+pub fn Mistake.message(self) -> Text {
+  place = if @line is some(number) { ", line {number}" } else { "" }
+  "{@file.file_name}{place}: {@problem}"
+}
+
+// Where a value came from, for the message if it's wrong.
+data Place { file: File, line: Int? = none }
+
+fn Place.mistake(self, problem: Str) -> Mistake { Mistake { file: @file, line: @line, problem } }
+
+data LineFile {
+  belt_rate: Rate,
+  grades: List<Text>,
+  sizes: List<Band>,
+  tables: List<Table>,
+  bins: List<Bin>,
+}
+
+LineFile is Json
+
+pub fn read_line(line_json: Str, packers_csv: Str) -> Line {
+  place = Place { file: :line }
+  given = json.decode_strict<LineFile>(line_json) catch e { fail place.mistake("{e}") }
+  if given.bins.is_empty() {
+    fail place.mistake("there's no bin for the fruit that isn't packed")
+  }
+
+  size_names = given.sizes.map(band => band.name)
+  check_names(place, "size", size_names)
+  check_names(place, "grade", given.grades)
+  check_names(
+    place,
+    "outlet",
+    given.tables.map(table => table.name) + given.bins.map(bin => bin.name),
+  )
+  for table in given.tables {
+    for size in table.sizes else [] { check_known(place, "size", size, size_names) }
+    for grade in table.grades else [] { check_known(place, "grade", grade, given.grades) }
+  }
+
+  bands = Bands(given.sizes) catch e {
+    fail place.mistake(match e {
+      :none_from_zero => "one size has to start from 0 grams, so that every fruit has a size"
+      :same_start(a, b) => "sizes \"{a}\" and \"{b}\" start from the same weight"
+    })
+  }
+
+  Line {
+    belt_rate: given.belt_rate,
+    bands,
+    grades: given.grades,
+    tables: given.tables,
+    bins: given.bins,
+    packers: read_packers(packers_csv),
+  }
+}
+
+fn read_packers(text: Str) -> List<Packer> {
+  var packers = List<Packer>(), names = Set<Text>()
+  for (place, packer) in rows<Packer>(:packers, text) {
+    add_name(place, "packer", packer.name, edit names)
+    packers.push(packer)
+  }
+
+  packers
+}
+
+// Columns are found by their headings, in any order or case, and other columns are ignored.
+fn rows<T: csv.Csv + Owned>(file: File, text: Str) -> List<(Place, T)> {
+  var records = List<(Place, T)>()
+  {
+    var reader = csv.named_reader(text, ',')
+    reader.rename_columns(name => name.trim().lower_ascii())
+    for column in csv.column_names<T>() {
+      if not reader.names.has(column) {
+        fail Place { file }.mistake("there's no \"{column}\" column")
+      }
+    }
+
+    while reader.next() {
+      // A spreadsheet saves an empty row as a line of commas.
+      if reader.row.all(cell => cell.is_blank()) { continue }
+      record = reader.decode<T>(csv.RecordOptions { trim_cells: true })
+      records.push((Place { file, line: reader.line }, record))
+    }
+  } catch e {
+    fail match e {
+      csv.ParseError(bad) => Place { file, line: bad.line }.mistake("{bad.kind.message()}")
+      csv.RecordError(bad) => Place { file, line: bad.line }.mistake("{bad.column} {bad.message}")
+      Mistake(mistake) => mistake
+    }
+  }
+
+  records
+}
+
+fn check_names(place: Place, noun: Str, names: [Text]) {
+  var seen = Set<Text>()
+  for name in names { add_name(place, noun, name, edit seen) }
+}
+
+fn add_name(place: Place, noun: Str, name: Str, edit seen: Set<Text>) {
+  if name.is_blank() { fail place.mistake("every {noun} needs a name") }
+  if seen.has(name) { fail place.mistake("{noun} \"{name}\" is listed twice") }
+  seen.add(name)
+}
+
+fn check_known(place: Place, noun: Str, name: Str, known: [Text]) {
+  if not known.has(name) {
+    fail place.mistake("the line has no {noun} called \"{name}\"")
+  }
+}

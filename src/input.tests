@@ -1,0 +1,67 @@
+const line_json = """
+  \{
+    "belt_rate": 600,
+    "grades": ["1", "2"],
+    "sizes": [\{"name": "36", "from_grams": 95.5, "per_tray": 36}, \{"name": "small", "from_grams": 0}],
+    "tables": [\{"name": "T1", "rate": 150, "places": 2, "sizes": ["36"], "grades": ["2"]}],
+    "bins": [\{"name": "B1", "rate": 400}]
+  }
+  """
+
+const packers_csv = "packer,rate\nAna,60\n"
+
+fn problem_with(reading: fn() fails Mistake) -> Text {
+  reading() catch mistake { return mistake.message() }
+  "none"
+}
+
+fn line_problem(from: Str, to: Str) -> Text {
+  problem_with(() => { _ = read_line(line_json.replace(from, to), packers_csv) })
+}
+
+fn packers_problem(text: Str) -> Text {
+  problem_with(() => { _ = read_line(line_json, text) })
+}
+
+test "a line is read with its packers" {
+  line = read_line(line_json, packers_csv)
+  expect line.belt_rate == 600 and line.bins == [Bin { name: "B1", rate: 400 }]
+  expect line.bands.list[1] == Band { name: "36", from_grams: 95.5, per_tray: 36 }
+  expect line.tables == [Table { name: "T1", rate: 150, places: 2, sizes: ["36"], grades: ["2"] }]
+  expect line.packers == [Packer { name: "Ana", rate: 60 }]
+}
+
+test "a table is read as a spreadsheet saves it" {
+  text = "\u{feff}Phone, Rate ,Packer\r\n021, 60 ,\"Lee, Ana\"\r\n,,\r\n"
+  expect read_line(line_json, text).packers == [Packer { name: "Lee, Ana", rate: 60 }]
+}
+
+test "a line that makes no sense is refused" {
+  expect line_problem(`"B1"`, `"T1"`) == `line.json: outlet "T1" is listed twice`
+  expect line_problem(`"small"`, `"36"`) == `line.json: size "36" is listed twice`
+  expect line_problem(`"1"`, `" "`) == "line.json: every grade needs a name"
+  expect line_problem(`["36"]`, `["63"]`) == `line.json: the line has no size called "63"`
+  expect line_problem(`["2"]`, `["3"]`) == `line.json: the line has no grade called "3"`
+  expect line_problem("95.5", "0") == `line.json: sizes "36" and "small" start from the same weight`
+  expect line_problem(": 0}", ": 60}")
+    == "line.json: one size has to start from 0 grams, so that every fruit has a size"
+  expect line_problem(`{"name": "B1", "rate": 400}`, "")
+    == "line.json: there's no bin for the fruit that isn't packed"
+}
+
+test "a number that's out of range, a misspelled field and bad JSON are refused" {
+  expect line_problem("150", "0") == `line.json: "tables[0].rate": must be 1 to 1000000`
+  expect line_problem(`"places": 2`, `"places": 0`)
+    == `line.json: "tables[0].places": must be at least 1`
+  expect line_problem(`"sizes": ["36"]`, `"size": ["36"]`).contains("size isn't allowed here")
+  expect line_problem("600,", "600").contains("syntax error at line 3")
+}
+
+test "a bad row is refused, with its line" {
+  expect packers_problem("") == `packers.csv: there's no "packer" column`
+  expect packers_problem("packer,rate\nAna,0\n") == "packers.csv, line 2: rate must be 1 to 1000000"
+  expect packers_problem("packer,rate\nAna\n")
+    == "packers.csv, line 2: a row has a different number of cells than the header"
+  expect packers_problem("packer,rate\nAna,1\nAna,2")
+    == `packers.csv, line 3: packer "Ana" is listed twice`
+}
