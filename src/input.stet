@@ -1,12 +1,17 @@
 // Reads and checks the manager's files.
 import csv
 import json { Json }
-import ./bands { Band, Bands }
+import ./bands { Band, Bands, Grams }
+import ./crop { Crop, Kilograms, Kind, SampledFruit }
 import ./line { Bin, Line, Packer, Rate, Table }
+import ./orders { Order, Trays }
 
 pub table File | file_name: Str {
   line         | "line.json"
   packers      | "packers.csv"
+  orders       | "orders.csv"
+  crops        | "crops.csv"
+  samples      | "samples.csv"
 }
 
 pub data Mistake { file: File, line: Int? = none, problem: Text }
@@ -20,6 +25,10 @@ pub fn Mistake.message(self) -> Text {
 data Place { file: File, line: Int? = none }
 
 fn Place.mistake(self, problem: Str) -> Mistake { Mistake { file: @file, line: @line, problem } }
+
+fn Place.unknown(self, noun: Str, name: Str) -> Mistake {
+  @mistake("the line has no {noun} called \"{name}\"")
+}
 
 data LineFile {
   belt_rate: Rate,
@@ -78,6 +87,76 @@ fn read_packers(text: Str) -> List<Packer> {
   packers
 }
 
+data OrderRow { order: Text, size: Text, grade: Text, trays: Trays }
+
+OrderRow is csv.Csv
+
+// An order for several kinds has a row for each.
+pub fn read_orders(line: Line, orders_csv: Str) -> List<Order> {
+  var orders = List<Order>(), seen = Set<(Text, Kind)>()
+  for (place, row) in rows<OrderRow>(:orders, orders_csv) {
+    if row.order.is_blank() { fail place.mistake("every order needs a name") }
+    check_known(place, "grade", row.grade, line.grades)
+    band = line.bands.list.first_where(known => known.name == row.size)
+      else fail place.unknown("size", row.size)
+    per_tray = band.per_tray
+      else fail place.mistake("size \"{row.size}\" isn't packed, since it has no per_tray")
+
+    kind = Kind { size: row.size, grade: row.grade }
+    if seen.has((row.order, kind)) {
+      fail place.mistake("order \"{row.order}\" already has a row for this size and grade")
+    }
+
+    seen.add((row.order, kind))
+    orders.push(Order { name: row.order, kind, per_tray, trays: row.trays })
+  }
+
+  orders
+}
+
+data CropRow { grower: Text, kilograms: Kilograms }
+data SampleRow { grower: Text, grams: Grams, grade: Text }
+
+CropRow is csv.Csv
+SampleRow is csv.Csv
+
+pub fn read_crops(line: Line, crops_csv: Str, samples_csv: Str) -> List<Crop> {
+  crop_rows = rows<CropRow>(:crops, crops_csv)
+  var growers = Set<Text>()
+  for (place, row) in crop_rows { add_name(place, "grower", row.grower, edit growers) }
+
+  samples = read_samples(line, growers, samples_csv)
+  var crops = List<Crop>()
+  for (place, row) in crop_rows {
+    sample = samples.get(row.grower) else panic("each grower has a list, even if it's empty")
+    crop = Crop.estimate(row.grower, row.kilograms, line.bands, sample) catch e {
+      fail place.mistake(match e {
+        :no_sample => "samples.csv has no fruit from \"{row.grower}\""
+        :lighter_than_one_fruit => "the crop weighs less than one of its fruit"
+      })
+    }
+
+    crops.push(crop)
+  }
+
+  crops
+}
+
+fn read_samples(line: Line, growers: Set<Text>, text: Str) -> Map<Text, List<SampledFruit>> {
+  var samples = Map<Text, List<SampledFruit>>()
+  for grower in growers { samples[grower] = [] }
+
+  for (place, row) in rows<SampleRow>(:samples, text) {
+    check_known(place, "grade", row.grade, line.grades)
+    if row.grams == 0 { fail place.mistake("grams must be more than 0") }
+    edit sample = samples.get(row.grower)
+      else fail place.mistake("crops.csv has no grower called \"{row.grower}\"")
+    sample.push(SampledFruit { grams: row.grams, grade: row.grade })
+  }
+
+  samples
+}
+
 // Columns are found by their headings, in any order or case, and other columns are ignored.
 fn rows<T: csv.Csv + Owned>(file: File, text: Str) -> List<(Place, T)> {
   var records = List<(Place, T)>()
@@ -119,7 +198,5 @@ fn add_name(place: Place, noun: Str, name: Str, edit seen: Set<Text>) {
 }
 
 fn check_known(place: Place, noun: Str, name: Str, known: [Text]) {
-  if not known.has(name) {
-    fail place.mistake("the line has no {noun} called \"{name}\"")
-  }
+  if not known.has(name) { fail place.unknown(noun, name) }
 }

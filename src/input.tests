@@ -65,3 +65,57 @@ test "a bad row is refused, with its line" {
   expect packers_problem("packer,rate\nAna,1\nAna,2")
     == `packers.csv, line 3: packer "Ana" is listed twice`
 }
+
+fn orders_from(rows: Str) -> List<Order> {
+  read_orders(read_line(line_json, packers_csv), "order,size,grade,trays\n{rows}")
+}
+
+fn orders_problem(rows: Str) -> Text {
+  problem_with(() => { _ = orders_from(rows) })
+}
+
+test "an order may have a row for each of several kinds" {
+  first = Order { name: "JP", kind: Kind { size: "36", grade: "1" }, per_tray: 36, trays: 200 }
+  second = Order { ..first, kind: Kind { size: "36", grade: "2" }, trays: 0 }
+  expect orders_from("JP,36,1,200\nJP,36,2,0\n") == [first, second]
+}
+
+test "an order has to be for whole trays of a kind that's packed" {
+  expect orders_problem("JP,36,1,2.5") == "orders.csv, line 2: trays must be a whole number"
+  expect orders_problem("JP,36,1,-1") == "orders.csv, line 2: trays must be 0 to 1000000000"
+  expect orders_problem("JP,33,1,2") == `orders.csv, line 2: the line has no size called "33"`
+  expect orders_problem("JP,36,3,2") == `orders.csv, line 2: the line has no grade called "3"`
+  expect orders_problem("JP,small,1,2")
+    == `orders.csv, line 2: size "small" isn't packed, since it has no per_tray`
+  expect orders_problem("JP,36,1,2\nJP,36,1,2")
+    == `orders.csv, line 3: order "JP" already has a row for this size and grade`
+}
+
+fn crops_from(crops: Str, samples: Str) -> List<Crop> {
+  line = read_line(line_json, packers_csv)
+  read_crops(line, "grower,kilograms\n{crops}", "grower,grams,grade\n{samples}")
+}
+
+fn crops_problem(crops: Str, samples: Str) -> Text {
+  problem_with(() => { _ = crops_from(crops, samples) })
+}
+
+test "each crop gets its own grower's fruit, wherever it's listed" {
+  crops = crops_from("Hill,10\nVale,10\n", "Vale,50,2\nHill,100,1\nVale,50,1\n")
+  expect crops.map(crop => "{crop.grower} {crop.fruit} {crop.mix.total}")
+    == ["Hill 100 1", "Vale 200 2"]
+}
+
+test "crops and samples have to match, and to weigh something" {
+  expect crops_problem("Hill,10", "") == `crops.csv, line 2: samples.csv has no fruit from "Hill"`
+  expect crops_problem("Hill,10", "Hil,100,1")
+    == `samples.csv, line 2: crops.csv has no grower called "Hil"`
+  expect crops_problem("Hill,10\nHill,20", "") == `crops.csv, line 3: grower "Hill" is listed twice`
+  expect crops_problem("Hill,10", "Hill,100,3")
+    == `samples.csv, line 2: the line has no grade called "3"`
+  expect crops_problem("Hill,10", "Hill,0,1") == "samples.csv, line 2: grams must be more than 0"
+  expect crops_problem("Hill,10", "Hill,-5,1").starts_with("samples.csv, line 2: grams must")
+  expect crops_problem("Hill,0", "Hill,100,1").starts_with("crops.csv, line 2: kilograms must")
+  expect crops_problem("Hill,0.05", "Hill,100,1")
+    == "crops.csv, line 2: the crop weighs less than one of its fruit"
+}
