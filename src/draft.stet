@@ -51,8 +51,10 @@ pub fn Draft.new(line: Line, kinds: [Kind], homes: [Size], previous: [Lane]) -> 
     posts: line.packers.map(_ => none),
     previous_posts,
     capacities: List.filled(kinds.size, 0),
-    changes: previous_posts.count(post => post is not none),
+    changes: 0,
   }
+
+  for packer in 0..line.packers.size { draft.tally_packer(packer, 1) }
 
   for job, home in homes { draft.set_job(home, job) }
   for packer, post in previous_posts {
@@ -142,9 +144,15 @@ fn Draft.set_post(edit self, packer: Size, post: Size?) {
   @tally_packer(packer, 1)
 }
 
+// A packer whose table has finished its kind can become spare without that counting as a move.
+fn Draft.has_moved(self, packer: Size) -> Bool {
+  if @posts[packer] is some(table) { return @previous_posts[packer] != table }
+  @previous_posts[packer] is some(table) and @stations[table].previous_job is not none
+}
+
 // Adds a packer to the totals, or with a `sign` of -1, takes them out.
 fn Draft.tally_packer(edit self, packer: Size, sign: Int) {
-  if @posts[packer] != @previous_posts[packer] { @changes += sign }
+  if @has_moved(packer) { @changes += sign }
   table = @posts[packer] else return
 
   @tally(table, -1)

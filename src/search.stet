@@ -14,10 +14,14 @@ import ./seating
 const cost_of_changing_everything = 0.05
 
 // The tests compare what these settings find with an exhaustive search.
-const rounds = 4
-const moves_per_table_or_packer = 250
-const first_temperature = 0.1
-const last_temperature = 0.001
+const moves_per_table_or_packer = 1000
+const restarts = 4
+const restart_temperature = 0.1
+
+// These are in units of the cost of one change. A cool run leaves most people where they are.
+const refining_temperatures = [2.0, 2.0, 1.0, 1.0]
+const last_temperature = 0.1
+
 const sharpness = 32  // The higher it is, the closer a smooth score is to the exact one.
 
 // Returns lanes that pack each of the kinds, which have to fit on the line together. The same
@@ -36,15 +40,17 @@ fn search(line: Line, mix: Mix, kinds: [Kind], previous: [Lane]) -> List<Lane> {
   start = Draft(line, kinds, homes, previous)
   goal = Goal(line, mix, kinds, start.lanes())
   var best = start, rng = random.new(0)
-  for _ in 0..rounds {
-    anneal(line, goal, copy best, edit best, edit rng)
+  refine(line, goal, edit best, edit rng)
 
-    // If the tables' abilities are narrow, some layouts can't be reached a move at a time.
+  // Some layouts can't be reached a move at a time, above all if the tables' abilities are narrow.
+  for _ in 0..restarts {
     other_homes =
       seating.random_home_tables(line, kinds, edit rng) else panic("the kinds fit on the line")
-    anneal(line, goal, Draft(line, kinds, other_homes, previous), edit best, edit rng)
+    fresh = Draft(line, kinds, other_homes, previous)
+    anneal(line, goal, fresh, restart_temperature, edit best, edit rng)
   }
 
+  refine(line, goal, edit best, edit rng)
   best.lanes()
 }
 
@@ -92,13 +98,26 @@ fn Goal.score(self, draft: Draft) -> Score? {
   Score { exact, smooth: exact + crowding.ln() / F64(sharpness) }
 }
 
+fn refine(line: Line, goal: Goal, edit best: Draft, edit rng: random.Rng) {
+  for temperature in refining_temperatures {
+    anneal(line, goal, copy best, temperature * goal.change_cost, edit best, edit rng)
+  }
+}
+
 // Wanders from `draft`, and replaces `best` whenever it meets a better draft.
-fn anneal(line: Line, goal: Goal, take draft: Draft, edit best: Draft, edit rng: random.Rng) {
+fn anneal(
+  line: Line,
+  goal: Goal,
+  take draft: Draft,
+  first_temperature: F64,
+  edit best: Draft,
+  edit rng: random.Rng,
+) {
   var score = goal.score(draft) else panic("each job starts with a packer")
   var best_score = goal.score(best)?.exact else panic("each job starts with a packer")
   var temperature = first_temperature
   moves = moves_per_table_or_packer * (line.tables.size + line.packers.size)
-  cooling = (last_temperature / first_temperature).pow(1.0 / F64(moves))
+  cooling = (last_temperature * goal.change_cost / first_temperature).pow(1.0 / F64(moves))
 
   for _ in 0..moves {
     temperature *= cooling

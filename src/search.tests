@@ -114,3 +114,27 @@ test "on large lines that are short of packers, 97% of their speed is used" {
   counts = List.filled_by(4, _ => rng.between(1, 50))
   expect found_rate(line, counts) * 100 >= line.packers.sum(packer => packer.rate) * 97
 }
+
+test "when a kind is finished and the belt can't go faster, its packers are let go" {
+  line = fixtures.line(alike_tables(3), List.filled(3, 50), belt_rate: 100)
+  sizes = ["A", "B", "B"]
+  previous = List.filled_by(3, at => Lane(line.tables[at], kind(sizes[at]), [line.packers[at]]))
+  expect best_lanes(line, fixtures.mix([1, 2]), first_kinds(1), previous) == previous[..1]
+}
+
+test "on a large line, finishing a small kind leaves most packers where they are" {
+  set_time_limit(120s)
+  var rng = random.new(each(0..3))
+  line = Line { ..random_line(edit rng, 30, 45), belt_rate: 10_000 }
+  mix = fixtures.mix([40, 30, 20, 10])
+  before = best_lanes(line, mix, first_kinds(4), [])
+  after = best_lanes(line, mix, first_kinds(3), before)
+  staying = after.sum(lane => lane.crew.count(packer => {
+    before.any(earlier => earlier.table == lane.table and earlier.crew.has(packer))
+  }))
+
+  expect staying >= 30
+
+  // A tenth of the fruit no longer needs packing, so the belt can go up to 11% faster.
+  expect belt.pace(line, mix, after).belt_rate * 100 >= belt.pace(line, mix, before).belt_rate * 110
+}
