@@ -21,6 +21,14 @@ pub spec fn floods(line: Line, mix: Mix, lanes: [Lane], to: Destination, belt_ra
   belt_rate * sampled(mix, lanes, to) > capacity(line, lanes, to) * mix.total
 }
 
+// Whether one more fruit a minute would be too much for the bottleneck.
+pub spec fn Pace.is_at_its_limit(self, line: Line, mix: Mix, lanes: [Lane]) -> Bool {
+  match @bottleneck {
+    :belt => @belt_rate == line.belt_rate
+    :outlets(to) => floods(line, mix, lanes, to, @belt_rate + 1)
+  }
+}
+
 // Returns the fastest belt rate that floods nothing, and what stops it from being faster.
 pub fn pace(line: Line, mix: Mix, lanes: [Lane]) -> Pace {
   claim result.belt_rate <= line.belt_rate
@@ -29,10 +37,7 @@ pub fn pace(line: Line, mix: Mix, lanes: [Lane]) -> Pace {
     not floods(line, mix, lanes, :tables(lane.kind), result.belt_rate)
   }
 
-  claim match result.bottleneck {
-    :belt => result.belt_rate == line.belt_rate
-    :outlets(to) => floods(line, mix, lanes, to, result.belt_rate + 1)
-  }
+  claim result.is_at_its_limit(line, mix, lanes)
 
   var pace = Pace { belt_rate: line.belt_rate, bottleneck: :belt }
   pace = pace.slowed_for(line, mix, lanes, :bins)

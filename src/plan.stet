@@ -23,13 +23,15 @@ pub data Plan {
   still_open: List<Order>,  // each order, with the trays that it lacks at the end of the day
 }
 
-pub spec fn Stage.is_safe(self, line: Line, mix: Mix) -> Bool {
+// Whether the stage can be staffed and floods nothing, and its belt is as fast as that allows.
+pub spec fn Stage.is_sound(self, line: Line, mix: Mix) -> Bool {
   layout.is_workable(line, @lanes)
     and @pace.belt_rate <= line.belt_rate
     and not belt.floods(line, mix, @lanes, :bins, @pace.belt_rate)
     and (every lane in @lanes {
       not belt.floods(line, mix, @lanes, :tables(lane.kind), @pace.belt_rate)
     })
+    and @pace.is_at_its_limit(line, mix, @lanes)
     and @lane_flows.size == @lanes.size
     and (every at in 0..@lanes.size { @lane_flows[at] <= @lanes[at].rate })
     and @bin_flows.size == line.bins.size
@@ -40,7 +42,7 @@ pub spec fn Stage.is_safe(self, line: Line, mix: Mix) -> Bool {
 pub fn plan_day(line: Line, crops: [Crop], orders: [Order]) -> Plan {
   claim result.crops.map(planned => planned.crop) == crops
   claim every planned in result.crops {
-    every stage in planned.stages { stage.is_safe(line, planned.crop.mix) }
+    every stage in planned.stages { stage.is_sound(line, planned.crop.mix) }
   }
 
   claim every planned in result.crops { schedule.fit_in(planned.fillings, planned.crop) }
@@ -55,7 +57,7 @@ pub fn plan_day(line: Line, crops: [Crop], orders: [Order]) -> Plan {
   for done, crop in crops {
     invariant plans.map(planned => planned.crop) == crops[..done]
     invariant every planned in plans {
-      every stage in planned.stages { stage.is_safe(line, planned.crop.mix) }
+      every stage in planned.stages { stage.is_sound(line, planned.crop.mix) }
     }
 
     invariant every planned in plans { schedule.fit_in(planned.fillings, planned.crop) }
@@ -84,12 +86,12 @@ pub spec fn trays_for(plans: [CropPlan], order: Int) -> Int {
 fn plan_crop(line: Line, crop: Crop, orders: [Order], edit lanes: List<Lane>) -> CropPlan {
   claim result.crop == crop and schedule.are_for(result.fillings, orders, crop)
   claim schedule.fit_in(result.fillings, result.crop)
-  claim every stage in result.stages { stage.is_safe(line, result.crop.mix) }
+  claim every stage in result.stages { stage.is_sound(line, result.crop.mix) }
 
   scheduled = schedule.schedule(line, crop, orders)
   var stages = List<Stage>()
   for span in scheduled.spans {
-    invariant every stage in stages { stage.is_safe(line, crop.mix) }
+    invariant every stage in stages { stage.is_sound(line, crop.mix) }
     invariant stages.is_empty() or layout.is_workable(line, lanes)
 
     // If an order gives way to another of its kind, there's nothing to switch.
@@ -106,7 +108,7 @@ fn plan_crop(line: Line, crop: Crop, orders: [Order], edit lanes: List<Lane>) ->
 
 fn Stage.new(line: Line, mix: Mix, span: Span, lanes: [Lane]) -> Stage {
   proved require layout.is_workable(line, lanes)
-  claim result.is_safe(line, mix)
+  claim result.is_sound(line, mix)
 
   pace = belt.pace(line, mix, lanes)
   lane_flows = lanes.map(lane => {
