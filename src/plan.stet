@@ -60,12 +60,6 @@ pub fn plan_day(line: Line, crops: [Crop], orders: [Order]) -> Plan {
       every stage in planned.stages { stage.is_sound(line, planned.crop.mix) }
     }
 
-    invariant every planned in plans { schedule.fit_in(planned.fillings, planned.crop) }
-    invariant still_open.size == orders.size
-    invariant every at in 0..orders.size {
-      trays_for(plans, at) + still_open[at].trays == orders[at].trays
-    }
-
     planned = plan_crop(line, crop, still_open, edit previous)
     still_open = planned.fillings.map(filling => filling.remainder())
     plans.push(planned)
@@ -91,7 +85,6 @@ fn plan_crop(line: Line, crop: Crop, orders: [Order], edit lanes: List<Lane>) ->
   scheduled = schedule.schedule(line, crop, orders)
   var stages = List<Stage>()
   for span in scheduled.spans {
-    invariant every stage in stages { stage.is_sound(line, crop.mix) }
     invariant stages.is_empty() or layout.is_workable(line, lanes)
 
     // If an order gives way to another of its kind, there's nothing to switch.

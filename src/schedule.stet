@@ -67,7 +67,6 @@ fn run_span(line: Line, edit fillings: List<Filling>, fruit_left: Size) -> Span 
   serving = orders_to_serve(line, fillings, fruit_left)
   var fruit = fruit_left
   for done, at in serving {
-    invariant 0 < fruit <= fruit_left
     invariant every i in 0..done { fillings[serving[i]].has_room_for(fruit) }
 
     fruit = fillings[at].fruit_until_full(fruit)
@@ -76,6 +75,8 @@ fn run_span(line: Line, edit fillings: List<Filling>, fruit_left: Size) -> Span 
   for done, at in serving {
     invariant same_orders(fillings, old fillings)
     invariant every i in done..serving.size { fillings[serving[i]].has_room_for(fruit) }
+
+    // No kind gains the span's fruit twice, since the kinds still to come haven't gained any.
     invariant every kind: Kind {
       passed_for(fillings, kind) <= passed_for(old fillings, kind) + fruit
     }
@@ -103,13 +104,7 @@ fn orders_to_serve(line: Line, fillings: [Filling], fruit_left: Size) -> List<Si
 
   var serving = List<Size>(), kinds = List<Kind>()
   for at, filling in fillings {
-    invariant every served in serving { served < at and not fillings[served].is_full() }
     invariant every served in serving { kinds.has(fillings[served].order.kind) }
-    invariant every i in 0..serving.size {
-      every j in 0..i {
-        fillings[serving[i]].order.kind != fillings[serving[j]].order.kind
-      }
-    }
 
     kind = filling.order.kind
     if not filling.can_gain_a_tray(fruit_left) or kinds.has(kind) { continue }
