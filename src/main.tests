@@ -143,6 +143,177 @@ test "a reader that goes away ends the tool with 141" with scenarios {
   })
 }
 
+// Plans one crop for one order of size 33, which starts at 100 g. Each table has a packer of its
+// own rate.
+fn plan_one_order(
+  belt_rate: Int,
+  tables: [Int],
+  bins: [Int],
+  grams: [Int],
+  trays: Int = 500,
+  kilograms: Int = 100,
+) -> Text {
+  table_list = List.filled_by(tables.size, at => {
+    "\{\"name\": \"T{at + 1}\", \"rate\": {tables[at]}, \"places\": 1}"
+  })
+
+  bin_list = List.filled_by(bins.size, at => "\{\"name\": \"Bin {at + 1}\", \"rate\": {bins[at]}}")
+  packers = List.filled_by(tables.size, at => "P{at + 1},{tables[at]}\n")
+  sample = grams.map(weight => "Block A,{weight},1\n")
+  line = """
+    \{
+      "belt_rate": {belt_rate},
+      "grades": ["1"],
+      "sizes": [
+        \{"name": "undersize", "from_grams": 0},
+        \{"name": "33", "from_grams": 100, "per_tray": 33}
+      ],
+      "tables": [{table_list.join(", ")}],
+      "bins": [{bin_list.join(", ")}]
+    }
+    """
+
+  plan_text(file => match file {
+    :line => line
+    :packers => "packer,rate\n{packers.join("")}"
+    :orders => "order,size,grade,trays\nJapan-1,33,1,{trays}\n"
+    :crops => "grower,kilograms\nBlock A,{kilograms}\n"
+    :samples => "grower,grams,grade\n{sample.join("")}"
+  })
+}
+
+test "a table's share of 50.5 fruit a minute is rounded up once" {
+  plan = plan_one_order(belt_rate: 101, tables: [45, 20], bins: [100], grams: [110, 90])
+  expect plan == """
+    Rates and flows are in fruit a minute. A * marks a packer who has to move.
+
+    == Crop 1: Block A ==
+    100 kg, about 1,000 fruit, in 10 min
+    Belt rate: 101
+    Bottleneck at 101: the belt's top rate
+
+    Size       Grade  Sampled  Share  Fruit
+    undersize  1            1  50.0%    500
+    33         1            1  50.0%    500
+
+    Stage 1: 10 min, until the crop ends
+    Belt rate 101, held by the belt's top rate
+    Outlet  Size   Grade  Order    Flow  Rate  Packers  Switch
+    T1      33     1      Japan-1    35    45  P1
+    T2      33     1      Japan-1    16    20  P2
+    Bin 1   other  other             51   100
+
+    Packed from this crop:
+    Order    Size  Grade  Trays  Loose fruit  Trays to go
+    Japan-1  33    1         15            5          485
+
+    == Orders at the end of the day ==
+    Order    Size  Grade  Ordered  Packed  Short
+    Japan-1  33    1          500      15    485
+
+    """
+}
+
+test "a bin's share of 50.5 fruit a minute is rounded up once" {
+  plan = plan_one_order(belt_rate: 101, tables: [100], bins: [45, 20], grams: [110, 90])
+  expect plan.contains("""
+    Stage 1: 10 min, until the crop ends
+    Belt rate 101, held by the belt's top rate
+    Outlet  Size   Grade  Order    Flow  Rate  Packers  Switch
+    T1      33     1      Japan-1    51   100  P1
+    Bin 1   other  other             35    45
+    Bin 2   other  other             16    20
+
+    """)
+}
+
+test "a share that's whole is printed as it is" {
+  plan = plan_one_order(belt_rate: 105, tables: [40, 20], bins: [100], grams: [110, 90])
+  expect plan.contains("""
+    Stage 1: 10 min, until the crop ends
+    Belt rate 105, held by the belt's top rate
+    Outlet  Size   Grade  Order    Flow  Rate  Packers  Switch
+    T1      33     1      Japan-1    35    40  P1
+    T2      33     1      Japan-1    18    20  P2
+    Bin 1   other  other             53   100
+
+    """)
+}
+
+test "outlets that are the bottleneck aren't shown above their rates" {
+  plan = plan_one_order(
+    belt_rate: 900,
+    tables: [45, 20],
+    bins: [80, 20],
+    grams: [110, 110, 90],
+    trays: 10,
+  )
+  expect plan.contains("""
+    Stage 1: 5 min, until Japan-1 (size 33 grade 1) is full
+    Belt rate 97, held by the table rate for size 33 grade 1 at T1, T2
+    Outlet  Size   Grade  Order    Flow  Rate  Packers  Switch
+    T1      33     1      Japan-1    45    45  P1
+    T2      33     1      Japan-1    20    20  P2
+    Bin 1   other  other             26    80
+    Bin 2   other  other              7    20
+
+    Stage 2: 5 min, until the crop ends
+    Belt rate 100, held by the bins
+    Outlet  Size   Grade  Order  Flow  Rate  Packers  Switch
+    T1      idle                                      closes
+    T2      idle                                      closes
+    Bin 1   other  other           80    80
+    Bin 2   other  other           20    20
+    Spare packers: P1, P2
+
+    """)
+}
+
+test "an outlet that gets any fruit shows at least 1" {
+  plan = plan_one_order(belt_rate: 101, tables: [100], bins: [500, 5, 1], grams: [110, 90])
+  expect plan.contains("""
+    Stage 1: 10 min, until the crop ends
+    Belt rate 101, held by the belt's top rate
+    Outlet  Size   Grade  Order    Flow  Rate  Packers  Switch
+    T1      33     1      Japan-1    51   100  P1
+    Bin 1   other  other             50   500
+    Bin 2   other  other              1     5
+    Bin 3   other  other              1     1
+
+    """)
+}
+
+test "flows are exact at the highest belt rate" {
+  plan = plan_one_order(
+    belt_rate: 1_000_000,
+    tables: [300_000, 100_000],
+    bins: [900_000, 100_000],
+    grams: [110, 90, 90],
+    trays: 1_000_000,
+    kilograms: 1_000_000,
+  )
+  expect plan.contains("""
+    Stage 1: 10 min, until the crop ends
+    Belt rate 1000000, held by the belt's top rate
+    Outlet  Size   Grade  Order      Flow    Rate  Packers  Switch
+    T1      33     1      Japan-1  250000  300000  P1
+    T2      33     1      Japan-1   83334  100000  P2
+    Bin 1   other  other           600000  900000
+    Bin 2   other  other            66667  100000
+
+    """)
+}
+
+test "an outlet that gets no fruit shows 0" {
+  plan = plan_one_order(belt_rate: 101, tables: [200], bins: [45, 20], grams: [110])
+  expect plan.contains("""
+    T1      33     1      Japan-1   101   200  P1
+    Bin 1   other  other              0    45
+    Bin 2   other  other              0    20
+
+    """)
+}
+
 // Changes one byte of one file, or cuts the file off there.
 test "a damaged file gives a plan or a message" (file: File, position: u16, new_byte: u8?) {
   set_time_limit(120s)
