@@ -61,8 +61,23 @@ pub fn rate_limit(top_rate: Int, capacity: Int, count: Int, total: Int) -> Int {
   capacity.mul_div(total, count, :floor) else panic("it's less than the top rate")
 }
 
-// The fruit a minute, rounded up, for one of a destination's outlets. They share its fruit in
-// proportion to their rates.
+// Whether `shown` is the smallest whole number that isn't below the exact flow of an outlet with
+// this `rate`. A destination's outlets share its fruit in proportion to their rates.
+pub spec fn is_flow_rounded_up(
+  shown: Int,
+  line: Line,
+  mix: Mix,
+  lanes: [Lane],
+  to: Destination,
+  belt_rate: Int,
+  rate: Int,
+) -> Bool {
+  numerator = belt_rate * sampled(mix, lanes, to) * rate
+  denominator = mix.total * capacity(line, lanes, to)
+  (shown - 1) * denominator < numerator <= shown * denominator
+}
+
+// The fruit a minute, rounded up, for one of a destination's outlets.
 pub fn flow(
   line: Line,
   mix: Mix,
@@ -73,9 +88,7 @@ pub fn flow(
 ) -> Int {
   require capacity(line, lanes, to) > 0
   claim if not floods(line, mix, lanes, to, belt_rate) { result <= rate }
-
-  // The flow isn't understated.
-  claim result * capacity(line, lanes, to) * mix.total >= belt_rate * sampled(mix, lanes, to) * rate
+  claim is_flow_rounded_up(result, line, mix, lanes, to, belt_rate, rate)
 
   whole = belt_rate.mul_div(sampled(mix, lanes, to), mix.total, :ceiling)
     else panic("a share is no more than the whole")

@@ -1,6 +1,7 @@
 // These tests run the real main on a simulated machine.
 import tasks
 import server/scenarios { CommandResult, run_command, start_command, write_file }
+import ./line { Rate }
 
 const line_json = """
   \{
@@ -146,9 +147,9 @@ test "a reader that goes away ends the tool with 141" with scenarios {
 // Plans one crop for one order of size 33, which starts at 100 g. Each table has a packer of its
 // own rate.
 fn plan_one_order(
-  belt_rate: Int,
-  tables: [Int],
-  bins: [Int],
+  belt_rate: Rate,
+  tables: [Rate],
+  bins: [Rate],
   grams: [Int],
   trays: Int = 500,
   kilograms: Int = 100,
@@ -312,6 +313,39 @@ test "an outlet that gets no fruit shows 0" {
     Bin 2   other  other              0    20
 
     """)
+}
+
+fn number_at(row: Str, word: Size) -> Int {
+  row.words().get(word)?.to_int() else panic("the row has a number there")
+}
+
+// Checks the printed rows of a group of outlets that gets `count` of every `total` fruit. Flow and
+// Rate are a row's fifth and sixth words.
+fn expect_exact_flows(rows: [Str], belt_rate: Int, count: Int, total: Int) {
+  expect count == 0 or not rows.is_empty()
+  group_rate = rows.sum(row => number_at(row, 5))
+  for row in rows {
+    expect number_at(row, 4) == (belt_rate * count * number_at(row, 5)).ceil_div(total * group_rate)
+  }
+}
+
+test "at any rates, each printed flow is the exact one rounded up" (
+  top_rate: Rate,
+  tables: [Rate; 3],
+  bins: [Rate; 3],
+  counts: (u8, u8),
+) {
+  set_time_limit(120s)
+  (packed, binned) = (Int(counts.0) + 1, Int(counts.1))
+  grams = List.filled(packed, 110) + List.filled(binned, 90)
+
+  // The order gets a tray but never fills, so there's one stage.
+  rows = plan_one_order(top_rate, tables, bins, grams, trays: 1_000_000, kilograms: 10_000).lines()
+  heading = rows.first_where(row => row.starts_with("Belt rate: ")) else panic("it has a belt rate")
+  belt_rate = number_at(heading, 2)
+  table_rows = rows.filter(row => row.starts_with("T") and row.contains("Japan-1"))
+  expect_exact_flows(table_rows, belt_rate, packed, grams.size)
+  expect_exact_flows(rows.filter(row => row.starts_with("Bin ")), belt_rate, binned, grams.size)
 }
 
 // Changes one byte of one file, or cuts the file off there.

@@ -1,7 +1,7 @@
 // The day's plan: each crop in turn, with lanes and a belt rate for each of its stages.
 import ./belt { Pace }
 import ./crop { Crop, Mix }
-import ./layout { Lane }
+import ./layout { Destination, Lane }
 import ./line { Line }
 import ./orders { Filling, Order }
 import ./schedule { Span }
@@ -23,7 +23,8 @@ pub data Plan {
   still_open: List<Order>,  // each order, with the trays that it lacks at the end of the day
 }
 
-// Whether the stage can be staffed and floods nothing, and its belt is as fast as that allows.
+// Whether the stage can be staffed and floods nothing, its belt is as fast as that allows, and its
+// flows are right.
 pub spec fn Stage.is_sound(self, line: Line, mix: Mix) -> Bool {
   layout.is_workable(line, @lanes)
     and @pace.belt_rate <= line.belt_rate
@@ -33,9 +34,25 @@ pub spec fn Stage.is_sound(self, line: Line, mix: Mix) -> Bool {
     })
     and @pace.is_at_its_limit(line, mix, @lanes)
     and @lane_flows.size == @lanes.size
-    and (every at in 0..@lanes.size { @lane_flows[at] <= @lanes[at].rate })
+    and (every at in 0..@lanes.size {
+      @is_right_flow(@lane_flows[at], line, mix, :tables(@lanes[at].kind), @lanes[at].rate)
+    })
     and @bin_flows.size == line.bins.size
-    and (every at in 0..line.bins.size { @bin_flows[at] <= line.bins[at].rate })
+    and (every at in 0..line.bins.size {
+      @is_right_flow(@bin_flows[at], line, mix, :bins, line.bins[at].rate)
+    })
+}
+
+// Whether `flow` is the exact flow of an outlet with this `rate`, rounded up, and within that rate.
+spec fn Stage.is_right_flow(
+  self,
+  flow: Int,
+  line: Line,
+  mix: Mix,
+  to: Destination,
+  rate: Int,
+) -> Bool {
+  flow <= rate and belt.is_flow_rounded_up(flow, line, mix, @lanes, to, @pace.belt_rate, rate)
 }
 
 // The crops are run in the order given, and the orders that are listed first are served first.

@@ -5,6 +5,7 @@ The checks use exact fractions, and share nothing with the program. An argument 
 size of the line.
 """
 import json
+import math
 import os
 import random
 import re
@@ -66,7 +67,7 @@ def rows_of(text, first_cell):
 
 def check_stage(stage, shares):
     belt_rate = int(re.search(r"^Belt rate (\d+)", stage, re.M)[1])
-    capacities, flows, working = Counter(), Counter(), []
+    capacities, flows, working, lanes = Counter(), Counter(), [], []
     for row in rows_of(stage, "T"):
         if row[1] == "idle":
             continue
@@ -78,6 +79,7 @@ def check_stage(stage, shares):
         capacities[size, grade] += int(rate)
         flows[size, grade] += int(flow)
         working += crew
+        lanes.append((name, (size, grade), int(flow), int(rate)))
     assert len(working) == len(set(working)), stage
 
     streams = [(shares[kind], flows[kind], capacities[kind]) for kind in capacities]
@@ -85,6 +87,12 @@ def check_stage(stage, shares):
     streams.append((binned, sum(int(row[3]) for row in rows_of(stage, "B")), sum(bins.values())))
     assert all(belt_rate * share <= flow <= most for share, flow, most in streams), stage
     assert belt_rate == min(top_rate, *(most // share for share, _, most in streams if share)), stage
+
+    for name, kind, flow, rate in lanes:
+        assert flow == math.ceil(belt_rate * shares[kind] * rate / capacities[kind]), (name, stage)
+    for name, _, _, flow, rate in rows_of(stage, "B"):
+        exact = belt_rate * binned * Fraction(bins[name], sum(bins.values()))
+        assert int(flow) == math.ceil(exact) <= int(rate) == bins[name], (name, stage)
 
 
 def check_crop(grower, text):
