@@ -14,11 +14,12 @@ SPEC.md is a short brief. These are the larger choices that were made where it's
 4. Each sampled fruit falls in exactly one size band.
 5. An order counts only whole trays, and never gets more than it asked for.
 6. Different growers' fruit is never mixed in a tray.
+7. Every printed flow is that outlet's exact flow rounded up, and is never above its rate.
 
 ## Other rules that a user would notice
 - A crop's number of fruit is its weight over its sample's mean weight, rounded down. A kind that isn't in the sample is expected to have no fruit, and goes to the bins.
 - A kind's fruit goes to one order at a time. An order gets no table if the rest of the crop can't give it another whole tray.
-- A kind's tables share its fruit in proportion to their rates, and so do the bins. Printed flows are rounded up.
+- A kind's tables share its fruit in proportion to their rates, and so do the bins. An outlet that gets no fruit shows a flow of 0, and one that gets any shows at least 1. The printed flows may add up to more than the belt rate.
 - Part trays of one kind and one crop are taken to be combined across tables. What's left is reported as loose fruit, and isn't carried to the next crop.
 - Switches and changes of grower take no time in the plan.
 - A table is switched or a packer moved only if that's needed, or speeds up the belt: changing everything has to gain about 5%, and each change its share of that. Packers who wouldn't speed it up may be left spare.

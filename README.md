@@ -20,7 +20,7 @@ For each crop, it prints the belt rate, the bottleneck, the mix of fruit, the tr
     Bin 1   other  other                 160   300
     Bin 2   other  other                 160   300
 
-Flow is the fruit a minute that an outlet gets, and Rate is what it can take. A * marks a packer who moves. Fruit that no table is packing goes to the bins.
+Flow is the fruit a minute that an outlet gets, rounded up, and Rate is what it can take. A * marks a packer who moves. Fruit that no table is packing goes to the bins.
 
 ## The folder
 Copy example/ and edit its five files. Every rate is in whole fruit a minute.
@@ -44,6 +44,7 @@ Flows and trays are estimates, so all of this takes each crop to be like its sam
 
 **Proved,** for every line, crop and list of orders:
 - In every stage, no kind's tables get more fruit than they and their packers can pack, the bins get no more than they can take, and no outlet's planned flow is above its rate. The belt is never above its top rate.
+- Each outlet's planned flow is the smallest whole number that isn't below its exact flow: the belt rate, times its group's share of the sample, times its own rate over the group's total rate. A group is the tables that are packing one kind, or all of the bins.
 - For a stage's lanes, the belt rate is the fastest whole one that's safe, and one more would break the limit that's named as the bottleneck.
 - Every kind of fruit, sampled or not, goes to tables or bins that can take some.
 - Every weight falls in exactly one size band, and each sampled fruit is counted once.

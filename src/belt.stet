@@ -90,8 +90,7 @@ pub fn flow(
   claim if not floods(line, mix, lanes, to, belt_rate) { result <= rate }
   claim is_flow_rounded_up(result, line, mix, lanes, to, belt_rate, rate)
 
-  whole = belt_rate.mul_div(sampled(mix, lanes, to), mix.total, :ceiling)
-    else panic("a share is no more than the whole")
-  whole.mul_div(rate, capacity(line, lanes, to), :ceiling)
-    else panic("a share is no more than the whole")
+  numerator = i128(belt_rate) * sampled(mix, lanes, to) * rate
+  denominator = i128(mix.total) * capacity(line, lanes, to)
+  Int(numerator.div_round(denominator, :ceiling) else panic("the denominator is positive"))
 }
