@@ -1,11 +1,7 @@
 # Notes
 
 ## Open questions
-SPEC.md is a short brief. These are the larger choices that were made where it's silent.
-- **Where does fruit go if no open order wants it?** To bulk bins, which take any mix and need no packers. Nothing is packed for stock, and rejects aren't kept apart from surplus fruit. A line has to have a bin.
-- **Do orders or speed come first?** Orders do. An ordered kind gets a table if one can be found, even if that slows the belt, and none of it spills to the bins while it has one.
-- **What if there are more ordered kinds than tables or packers?** Orders are served as they're listed. The fruit of those that wait goes to the bins, and isn't run again.
-- **Should there be a margin for a sample that's off?** None is added. A table may be planned at exactly its rate, so a manager who wants a margin gives lower rates.
+None.
 
 ## Rules that must always hold
 1. No table or bin is sent fruit faster than it can take it, and the belt never runs above its top rate.
@@ -17,6 +13,10 @@ SPEC.md is a short brief. These are the larger choices that were made where it's
 7. Every printed flow is that outlet's exact flow rounded up, and is never above its rate.
 
 ## Other rules that a user would notice
+- Fruit that no open order wants goes to the bins. Nothing is packed for stock, and rejects aren't kept apart from surplus fruit. A line has to have a bin.
+- Orders come before speed. An ordered kind gets a table if one can be found, even if that slows the belt, and none of it spills to the bins while it has one.
+- If there are more ordered kinds than tables or packers, orders are served as they're listed. The fruit of those that wait goes to the bins, and isn't run again.
+- No margin is added for a sample that's off. A table may be planned at exactly its rate, so a manager who wants a margin gives lower rates.
 - A crop's number of fruit is its weight over its sample's mean weight, rounded down. A kind that isn't in the sample is expected to have no fruit, and goes to the bins.
 - A kind's fruit goes to one order at a time. An order gets no table if the rest of the crop can't give it another whole tray.
 - A kind's tables share its fruit in proportion to their rates, and so do the bins. An outlet that gets no fruit shows a flow of 0, and one that gets any shows at least 1. The printed flows may add up to more than the belt rate.
