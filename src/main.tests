@@ -1,4 +1,5 @@
 // These tests run the real main on a simulated machine.
+import random
 import tasks
 import server/scenarios { CommandResult, run_command, start_command, write_file }
 import ./line { Rate }
@@ -329,14 +330,8 @@ fn expect_exact_flows(rows: [Str], belt_rate: Int, count: Int, total: Int) {
   }
 }
 
-test "at any rates, each printed flow is the exact one rounded up" (
-  top_rate: Rate,
-  tables: [Rate; 3],
-  bins: [Rate; 3],
-  counts: (u8, u8),
-) {
-  set_time_limit(120s)
-  (packed, binned) = (Int(counts.0) + 1, Int(counts.1))
+// Of the sample, `packed` fruit are of the order's size, and `binned` aren't.
+fn expect_exact_plan(top_rate: Rate, tables: [Rate], bins: [Rate], packed: Size, binned: Size) {
   grams = List.filled(packed, 110) + List.filled(binned, 90)
 
   // The order gets a tray but never fills, so there's one stage.
@@ -346,6 +341,29 @@ test "at any rates, each printed flow is the exact one rounded up" (
   table_rows = rows.filter(row => row.starts_with("T") and row.contains("Japan-1"))
   expect_exact_flows(table_rows, belt_rate, packed, grams.size)
   expect_exact_flows(rows.filter(row => row.starts_with("Bin ")), belt_rate, binned, grams.size)
+}
+
+test "at any rates, each printed flow is the exact one rounded up" (
+  top_rate: Rate,
+  tables: [Rate; 3],
+  bins: [Rate; 3],
+  counts: (u8, u8),
+) {
+  set_time_limit(120s)
+  expect_exact_plan(top_rate, tables, bins, Int(counts.0) + 1, counts.1)
+}
+
+// Generated rates lean toward 1 and a million, where one outlet takes all of its group's fruit or
+// next to none, and a slip in rounding seldom shows. At these rates it shows in most plans, so the
+// four inputs of a quick run are enough.
+test "where outlets of like rates share the fruit, each printed flow is exact" (seed: u64) {
+  set_time_limit(120s)
+  var rng = random.new(seed)
+  for _ in 0..4 {
+    tables = List.filled_by(3, _ => Rate(rng.between(40, 120)))
+    bins = List.filled_by(3, _ => Rate(rng.between(100, 300)))
+    expect_exact_plan(rng.between(200, 400), tables, bins, rng.between(1, 50), rng.between(1, 50))
+  }
 }
 
 // Changes one byte of one file, or cuts the file off there.
