@@ -1,6 +1,6 @@
 // How fast the belt can run for a crop on a set of lanes, and what each outlet then gets.
 import ./crop { Kind, Mix }
-import ./layout { Destination, Lane, capacity, destination }
+import ./layout { Destination, Lane, capacity, destination, total_rate }
 import ./line { Line, Rate }
 
 pub type Bottleneck = belt | outlets(Destination)
@@ -18,7 +18,7 @@ pub fn sampled(mix: Mix, lanes: [Lane], to: Destination) -> Int {
 
 // Whether a destination's share of the belt is more than its outlets can take.
 pub spec fn floods(line: Line, mix: Mix, lanes: [Lane], to: Destination, belt_rate: Int) -> Bool {
-  belt_rate * sampled(mix, lanes, to) > capacity(line, lanes, to) * mix.total
+  belt_rate * sampled(mix, lanes, to) > total_rate(line, lanes, to) * mix.total
 }
 
 // Whether one more fruit a minute would be too much for the bottleneck.
@@ -73,7 +73,7 @@ pub spec fn is_flow_rounded_up(
   rate: Int,
 ) -> Bool {
   numerator = belt_rate * sampled(mix, lanes, to) * rate
-  denominator = mix.total * capacity(line, lanes, to)
+  denominator = mix.total * total_rate(line, lanes, to)
   (shown - 1) * denominator < numerator <= shown * denominator
 }
 

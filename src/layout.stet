@@ -11,7 +11,12 @@ pub type Lane {
 } where table.can_pack(kind), 1 <= crew.size <= table.places
   claim @rate <= @table.rate and @rate <= @crew.sum(packer => packer.rate)
 
+  // Nothing else holds it back, so the belt isn't slowed for a limit that isn't real.
+  claim @rate == @table.rate or @rate == @crew.sum(packer => packer.rate)
+
 pub fn Lane.new(table: Table, kind: Kind, crew: [Packer]) -> Lane {
+  claim result.table == table and result.kind == kind and result.crew == crew
+
   Lane { table, kind, crew, rate: min(table.rate, crew.sum(packer => packer.rate)) }
 }
 
@@ -38,8 +43,18 @@ pub fn destination(lanes: [Lane], kind: Kind) -> Destination {
   if lanes.any(lane => lane.kind == kind) { :tables(kind) } else { :bins }
 }
 
-// The fruit a minute that a destination's outlets can take between them.
+// The fruit a minute that a destination's outlets can take between them. The claims go by this, and
+// the planner by `capacity`, so that one slip can't change both.
+pub spec fn total_rate(line: Line, lanes: [Lane], to: Destination) -> Int {
+  match to {
+    :tables(kind) => lanes.sum(lane => if lane.kind == kind { lane.rate } else { 0 })
+    :bins => line.bins.sum(bin => bin.rate)
+  }
+}
+
 pub fn capacity(line: Line, lanes: [Lane], to: Destination) -> Int {
+  claim result == total_rate(line, lanes, to)
+
   match to {
     :tables(kind) => lanes.filter(lane => lane.kind == kind).sum(lane => lane.rate)
     :bins => line.bins.sum(bin => bin.rate)
@@ -48,4 +63,5 @@ pub fn capacity(line: Line, lanes: [Lane], to: Destination) -> Int {
 
 pub proof fn every_kind_has_somewhere_to_go(line: Line, lanes: [Lane], kind: Kind) {
   claim capacity(line, lanes, destination(lanes, kind)) > 0
+  claim destination(lanes, kind) == :tables(kind) or every lane in lanes { lane.kind != kind }
 }

@@ -21,6 +21,11 @@ test "a lane is as fast as its crew, up to its table's rate" {
   line = two_tables()
   expect lane(line, 0, "A", [0, 1]).rate == 90
   expect lane(line, 0, "A", [1, 2]).rate == 100
+
+  fastest = Table { name: "T", rate: 1_000_000, places: 2 }
+  crew = [Packer { name: "Ana", rate: 600_000 }, Packer { name: "Bo", rate: 500_000 }]
+  expect Lane(fastest, kind("A"), crew[..1]).rate == 600_000
+  expect Lane(fastest, kind("A"), crew).rate == 1_000_000
 }
 
 test "a kind goes to its tables, or else to the bins" {

@@ -34,6 +34,10 @@ pub data Line {
 } where bins.size > 0  // Even a kind that no sample had needs somewhere to go.
 
 pub fn Table.can_pack(self, kind: Kind) -> Bool {
+  claim result
+    == ((@sizes is none or @sizes is some(sizes) and sizes.has(kind.size))
+      and (@grades is none or @grades is some(grades) and grades.has(kind.grade)))
+
   allows(@sizes, kind.size) and allows(@grades, kind.grade)
 }
 
