@@ -7,8 +7,27 @@ pub type Bottleneck = belt | outlets(Destination)
 
 pub data Pace { belt_rate: Rate, bottleneck: Bottleneck }
 
-// How many of the sampled fruit would be dropped at a destination.
+// How many of the sampled fruit would be dropped at a destination. The bins get whatever the tables
+// don't, so none is left out. The claims go by this, and the planner by `sampled`.
+pub spec fn share(mix: Mix, lanes: [Lane], to: Destination) -> Int {
+  match to {
+    :tables(kind) => mix.count(kind)
+    :bins => mix.total - at_tables(mix, lanes)
+  }
+}
+
+// The sampled fruit of the kinds that have a lane. A kind that has several is counted once.
+pub spec fn at_tables(mix: Mix, lanes: [Lane]) -> Int {
+  last = lanes.last() else return 0
+  others = lanes[..lanes.size - 1]
+  is_counted = any lane in others { lane.kind == last.kind }
+  at_tables(mix, others) + if is_counted { 0 } else { mix.count(last.kind) }
+}
+
 pub fn sampled(mix: Mix, lanes: [Lane], to: Destination) -> Int {
+  claim result == share(mix, lanes, to)
+
+  proof at_tables_by_kind(mix, mix.kinds(), lanes)
   match to {
     :tables(kind) => mix.count(kind)
     :bins =>
@@ -18,7 +37,7 @@ pub fn sampled(mix: Mix, lanes: [Lane], to: Destination) -> Int {
 
 // Whether a destination's share of the belt is more than its outlets can take.
 pub spec fn floods(line: Line, mix: Mix, lanes: [Lane], to: Destination, belt_rate: Int) -> Bool {
-  belt_rate * sampled(mix, lanes, to) > total_rate(line, lanes, to) * mix.total
+  belt_rate * share(mix, lanes, to) > total_rate(line, lanes, to) * mix.total
 }
 
 // Whether one more fruit a minute would be too much for the bottleneck.
@@ -72,7 +91,7 @@ pub spec fn is_flow_rounded_up(
   belt_rate: Int,
   rate: Int,
 ) -> Bool {
-  numerator = belt_rate * sampled(mix, lanes, to) * rate
+  numerator = belt_rate * share(mix, lanes, to) * rate
   denominator = mix.total * total_rate(line, lanes, to)
   (shown - 1) * denominator < numerator <= shown * denominator
 }
@@ -93,4 +112,39 @@ pub fn flow(
   numerator = i128(belt_rate) * sampled(mix, lanes, to) * rate
   denominator = i128(mix.total) * capacity(line, lanes, to)
   Int(numerator.div_round(denominator, :ceiling) else panic("the denominator is positive"))
+}
+
+proof fn at_tables_by_kind(mix: Mix, kinds: [Kind], lanes: [Lane]) {
+  require every kind: Kind {
+    if mix.count(kind) > 0 { kinds.has(kind) }
+  }
+
+  require every j in 0..kinds.size {
+    every i in 0..j { kinds[i] != kinds[j] }
+  }
+
+  claim at_tables(mix, lanes) == kinds.sum(kind => count_if_packed(mix, lanes, kind))
+
+  if lanes.last() is some(last) {
+    others = lanes[..lanes.size - 1]
+    at_tables_by_kind(mix, kinds, others)
+    if kinds.find(last.kind) is some(at) {
+      sum_differs_at(
+        kinds,
+        at,
+        kind => count_if_packed(mix, lanes, kind),
+        kind => count_if_packed(mix, others, kind),
+      )
+    } else {
+      sum_same(
+        kinds,
+        kind => count_if_packed(mix, lanes, kind),
+        kind => count_if_packed(mix, others, kind),
+      )
+    }
+  }
+}
+
+spec fn count_if_packed(mix: Mix, lanes: [Lane], kind: Kind) -> Int {
+  if any lane in lanes { lane.kind == kind } { mix.count(kind) } else { 0 }
 }

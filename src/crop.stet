@@ -45,7 +45,19 @@ pub fn Mix.count(self, kind: Kind) -> Size {
 }
 
 // The kinds that the sample has any of.
-pub fn Mix.kinds(self) -> List<Kind> { @counts.keys() }
+pub fn Mix.kinds(self) -> List<Kind> {
+  claim every kind: Kind {
+    if @count(kind) > 0 { result.has(kind) }
+  }
+
+  claim every j in 0..result.size {
+    every i in 0..j { result[i] != result[j] }
+  }
+
+  claim result.sum(kind => @count(kind)) == @total
+
+  @counts.keys()
+}
 
 // How many fruit of this kind are expected among so many of the crop's, rounded down.
 pub fn Mix.expected(self, kind: Kind, among: Size) -> Size {
