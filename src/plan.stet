@@ -1,6 +1,8 @@
 // The day's plan: each crop in turn, with lanes and a belt rate for each of its stages.
+part proofs/plan
+
 import ./belt { Pace }
-import ./crop { Crop, Mix }
+import ./crop { Crop, Kind, Mix }
 import ./layout { Destination, Lane }
 import ./line { Line }
 import ./orders { Filling, Order }
@@ -55,11 +57,20 @@ spec fn Stage.is_right_flow(
   flow <= rate and belt.is_flow_rounded_up(flow, line, mix, @lanes, to, @pace.belt_rate, rate)
 }
 
+// Whether every fruit on the belt is taken off at some outlet, however the outlets share it.
+pub spec fn Stage.carries_the_belt(self) -> Bool {
+  @lane_flows.sum() + @bin_flows.sum() >= @pace.belt_rate
+}
+
 // The crops are run in the order given, and the orders that are listed first are served first.
 pub fn plan_day(line: Line, crops: [Crop], orders: [Order]) -> Plan {
   claim result.crops.map(planned => planned.crop) == crops
   claim every planned in result.crops {
     every stage in planned.stages { stage.is_sound(line, planned.crop.mix) }
+  }
+
+  claim every planned in result.crops {
+    every stage in planned.stages { stage.carries_the_belt() }
   }
 
   claim every planned in result.crops { schedule.fit_in(planned.fillings, planned.crop) }
@@ -98,6 +109,7 @@ fn plan_crop(line: Line, crop: Crop, orders: [Order], edit lanes: List<Lane>) ->
   claim result.crop == crop and schedule.are_for(result.fillings, orders, crop)
   claim schedule.fit_in(result.fillings, result.crop)
   claim every stage in result.stages { stage.is_sound(line, result.crop.mix) }
+  claim every stage in result.stages { stage.carries_the_belt() }
 
   scheduled = schedule.schedule(line, crop, orders)
   var stages = List<Stage>()
@@ -119,6 +131,7 @@ fn plan_crop(line: Line, crop: Crop, orders: [Order], edit lanes: List<Lane>) ->
 fn Stage.new(line: Line, mix: Mix, span: Span, lanes: [Lane]) -> Stage {
   proved require layout.is_workable(line, lanes)
   claim result.is_sound(line, mix)
+  claim result.carries_the_belt() by { carries_the_belt(result, line, mix) }
 
   pace = belt.pace(line, mix, lanes)
   lane_flows = lanes.map(lane => {

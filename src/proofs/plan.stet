@@ -1,0 +1,108 @@
+// Why a sound stage's outlets carry the whole belt.
+part of plan
+
+// Each group of outlets carries its share, and the shares add up to the sample.
+proof fn carries_the_belt(stage: Stage, line: Line, mix: Mix) {
+  require stage.is_sound(line, mix)
+  claim stage.carries_the_belt()
+
+  tables_carry_their_share(stage, line, mix, stage.lanes.size)
+  bins_carry_their_share(stage, line, mix, line.bins.size)
+  prove stage.bin_flows.sum() * mix.total
+    >= stage.pace.belt_rate * belt.share(mix, stage.lanes, :bins)
+  prove flow_of_kinds(stage, stage.lanes, stage.lanes.size) == stage.lane_flows.sum() by {
+    all_kinds(stage, stage.lanes.size)
+  }
+}
+
+// The flow at those of the first `count` lanes that pack this kind.
+spec fn flow_of_kind(stage: Stage, kind: Kind, count: Int) -> Int {
+  if not 0 < count <= min(stage.lanes.size, stage.lane_flows.size) { return 0 }
+  flow_of_kind(stage, kind, count - 1)
+    + if stage.lanes[count - 1].kind == kind { stage.lane_flows[count - 1] } else { 0 }
+}
+
+// The same, for all of the kinds that `packing` has.
+spec fn flow_of_kinds(stage: Stage, packing: [Lane], count: Int) -> Int {
+  if not 0 < count <= min(stage.lanes.size, stage.lane_flows.size) { return 0 }
+  is_packed = any lane in packing { lane.kind == stage.lanes[count - 1].kind }
+  flow_of_kinds(stage, packing, count - 1) + if is_packed { stage.lane_flows[count - 1] } else { 0 }
+}
+
+proof fn all_kinds(stage: Stage, count: Int) {
+  require 0 <= count <= stage.lanes.size, stage.lane_flows.size == stage.lanes.size
+  claim flow_of_kinds(stage, stage.lanes, count) == stage.lane_flows[..count].sum()
+  claim flow_of_kinds(stage, stage.lanes[..0], count) == 0
+
+  if count > 0 { all_kinds(stage, count - 1) }
+}
+
+proof fn one_more_kind(stage: Stage, at: Int, count: Int) {
+  require 0 <= at < stage.lanes.size
+  claim flow_of_kinds(stage, stage.lanes[..at + 1], count)
+    == flow_of_kinds(stage, stage.lanes[..at], count)
+      + if any lane in stage.lanes[..at] { lane.kind == stage.lanes[at].kind } {
+        0
+      } else {
+        flow_of_kind(stage, stage.lanes[at].kind, count)
+      }
+
+  if count > 0 { one_more_kind(stage, at, count - 1) }
+}
+
+proof fn tables_carry_their_share(stage: Stage, line: Line, mix: Mix, count: Int) {
+  require stage.is_sound(line, mix), 0 <= count <= stage.lanes.size
+  claim flow_of_kinds(stage, stage.lanes[..count], stage.lanes.size) * mix.total
+    >= stage.pace.belt_rate * belt.at_tables(mix, stage.lanes[..count])
+
+  if count == 0 {
+    all_kinds(stage, stage.lanes.size)
+  } else {
+    kind = stage.lanes[count - 1].kind
+    tables_carry_their_share(stage, line, mix, count - 1)
+    one_more_kind(stage, count - 1, stage.lanes.size)
+    kind_carries_its_share(stage, line, mix, kind, stage.lanes.size)
+    prove layout.total_rate(line, stage.lanes, :tables(kind)) > 0
+    prove flow_of_kind(stage, kind, stage.lanes.size) * mix.total
+      >= stage.pace.belt_rate * mix.count(kind)
+  }
+}
+
+proof fn kind_carries_its_share(stage: Stage, line: Line, mix: Mix, kind: Kind, count: Int) {
+  require stage.is_sound(line, mix), 0 <= count <= stage.lanes.size
+  claim flow_of_kind(stage, kind, count) * mix.total
+      * layout.total_rate(line, stage.lanes, :tables(kind))
+    >= stage.pace.belt_rate * mix.count(kind)
+      * layout.total_rate(line, stage.lanes[..count], :tables(kind))
+
+  if count > 0 {
+    kind_carries_its_share(stage, line, mix, kind, count - 1)
+    lane = stage.lanes[count - 1]
+    prove stage.is_right_flow(stage.lane_flows[count - 1], line, mix, :tables(lane.kind), lane.rate)
+    prove layout.total_rate(line, stage.lanes[..count], :tables(kind))
+      == layout.total_rate(line, stage.lanes[..count - 1], :tables(kind))
+        + if lane.kind == kind { lane.rate } else { 0 }
+  }
+}
+
+proof fn bins_carry_their_share(stage: Stage, line: Line, mix: Mix, count: Int) {
+  require stage.is_sound(line, mix), 0 <= count <= line.bins.size
+  claim stage.bin_flows[..count].sum() * mix.total * layout.total_rate(line, stage.lanes, :bins)
+    >= stage.pace.belt_rate * belt.share(mix, stage.lanes, :bins)
+      * line.bins[..count].sum(bin => bin.rate)
+
+  if count > 0 {
+    bins_carry_their_share(stage, line, mix, count - 1)
+    prove stage.is_right_flow(
+      stage.bin_flows[count - 1],
+      line,
+      mix,
+      :bins,
+      line.bins[count - 1].rate,
+    )
+    prove stage.bin_flows[..count].sum()
+      == stage.bin_flows[..count - 1].sum() + stage.bin_flows[count - 1]
+    prove line.bins[..count].sum(bin => bin.rate)
+      == line.bins[..count - 1].sum(bin => bin.rate) + line.bins[count - 1].rate
+  }
+}
