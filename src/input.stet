@@ -93,6 +93,15 @@ OrderRow is csv.Csv
 
 // An order for several kinds has a row for each.
 pub fn read_orders(line: Line, orders_csv: Str) -> List<Order> {
+  // An order's trays hold what the line says for its size.
+  claim if succeeds {
+    every order in result {
+      any band in line.bands.list {
+        band.name == order.kind.size and band.per_tray == order.per_tray
+      }
+    }
+  }
+
   var orders = List<Order>(), seen = Set<(Text, Kind)>()
   for (place, row) in rows<OrderRow>(:orders, orders_csv) {
     if row.order.is_blank() { fail place.mistake("every order needs a name") }

@@ -7,6 +7,14 @@ pub type Trays = Int where 0 <= it <= 1_000_000_000
 // `trays` is how many it still needs.
 pub data Order { name: Text, kind: Kind, per_tray: PerTray, trays: Trays }
 
+// Whether this is the `given` order, and differs only in needing `packed` fewer trays.
+pub spec fn Order.is_rest_of(self, given: Order, packed: Int) -> Bool {
+  @name == given.name
+    and @kind == given.kind
+    and @per_tray == given.per_tray
+    and @trays == given.trays - packed
+}
+
 // An order's progress in one crop. Each crop starts its own from nothing, and only whole trays are
 // carried on to the next, which is what keeps two growers' fruit out of one tray.
 pub type Filling {
@@ -45,10 +53,19 @@ pub fn Filling.trays(self) -> Trays {
 pub spec fn Filling.fruit_in_trays(self) -> Int { @trays() * @order.per_tray }
 
 // The fruit in a part tray, which doesn't count.
-pub fn Filling.loose_fruit(self) -> Size { @fruit_after(0) % @order.per_tray }
+pub fn Filling.loose_fruit(self) -> Size {
+  claim result < @order.per_tray
+  claim @fruit_in_trays() + result == @passed * @sampled / @sample_size
+
+  @fruit_after(0) % @order.per_tray
+}
 
 // What's left of the order for the next crop.
-pub fn Filling.remainder(self) -> Order { Order { ..@order, trays: @order.trays - @trays() } }
+pub fn Filling.remainder(self) -> Order {
+  claim result.is_rest_of(@order, @trays())
+
+  Order { ..@order, trays: @order.trays - @trays() }
+}
 
 pub fn Filling.is_full(self) -> Bool { @trays() == @order.trays }
 

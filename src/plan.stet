@@ -62,6 +62,13 @@ pub spec fn Stage.carries_the_belt(self) -> Bool {
   @lane_flows.sum() + @bin_flows.sum() >= @pace.belt_rate
 }
 
+// Whether the crop takes up each of the `given` orders where the `earlier` crops left it.
+pub spec fn CropPlan.follows(self, earlier: [CropPlan], given: [Order]) -> Bool {
+  @fillings.size == given.size and every at in 0..given.size {
+    @fillings[at].order.is_rest_of(given[at], trays_for(earlier, at))
+  }
+}
+
 // The crops are run in the order given, and the orders that are listed first are served first.
 pub fn plan_day(line: Line, crops: [Crop], orders: [Order]) -> Plan {
   claim result.crops.map(planned => planned.crop) == crops
@@ -78,7 +85,12 @@ pub fn plan_day(line: Line, crops: [Crop], orders: [Order]) -> Plan {
   // No order gets more trays than it asked for, and what it's said to lack is the rest.
   claim result.still_open.size == orders.size
   claim every at in 0..orders.size {
-    trays_for(result.crops, at) + result.still_open[at].trays == orders[at].trays
+    result.still_open[at].is_rest_of(orders[at], trays_for(result.crops, at))
+  }
+
+  // Each crop is packed for the orders that were given, less the trays from the crops before it.
+  claim every done in 0..result.crops.size {
+    result.crops[done].follows(result.crops[..done], orders)
   }
 
   var plans = List<CropPlan>(), still_open = copy orders, previous = List<Lane>()
@@ -87,6 +99,13 @@ pub fn plan_day(line: Line, crops: [Crop], orders: [Order]) -> Plan {
     invariant every planned in plans {
       every stage in planned.stages { stage.is_sound(line, planned.crop.mix) }
     }
+
+    invariant still_open.size == orders.size
+    invariant every at in 0..orders.size {
+      still_open[at].is_rest_of(orders[at], trays_for(plans, at))
+    }
+
+    invariant every i in 0..plans.size { plans[i].follows(plans[..i], orders) }
 
     planned = plan_crop(line, crop, still_open, edit previous)
     still_open = planned.fillings.map(filling => filling.remainder())

@@ -29,6 +29,13 @@ test "two growers' part trays don't add up to a whole one" {
   expect plan.still_open == [order("A", 1)]
 }
 
+test "an order that's carried through three crops keeps its kind and its size of tray" {
+  crops = [crop(50, [1, 1]), crop(100, [1, 3]), crop(1000, [1, 1])]
+  plan = plan_day(four_tables(), crops, [order("B", 20), order("A", 99)])
+  expect plan.crops.map(planned => Int(planned.fillings[0].trays())) == [2, 7, 11]
+  expect plan.still_open == [order("B", 0), order("A", 45)]
+}
+
 test "an order that one crop filled takes nothing from the next" {
   plan = plan_day(four_tables(), [crop(30, [1]), crop(30, [1])], [order("A", 3)])
   expect plan.crops[1].stages.size == 1 and plan.crops[1].stages[0].lanes.is_empty()
