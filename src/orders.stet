@@ -32,6 +32,9 @@ pub fn Filling.new(order: Order, mix: Mix) -> Filling {
   Filling { order, sampled: mix.count(order.kind), sample_size: mix.total }
 }
 
+// The fruit that the order has had, rounded down.
+pub spec fn Filling.fruit(self) -> Int { @passed * @sampled / @sample_size }
+
 // The fruit that the order would have, rounded down, once this many more have gone by.
 fn Filling.fruit_after(self, more: Size) -> Size {
   claim result * @sample_size <= (@passed + more) * @sampled < (result + 1) * @sample_size
@@ -42,6 +45,7 @@ fn Filling.fruit_after(self, more: Size) -> Size {
 
 pub fn Filling.trays(self) -> Trays {
   claim result <= @order.trays
+  claim result == @fruit() / @order.per_tray
 
   // These are the whole trays, and all of the whole trays, that its fruit makes.
   claim result * @order.per_tray * @sample_size <= @passed * @sampled
@@ -54,8 +58,7 @@ pub spec fn Filling.fruit_in_trays(self) -> Int { @trays() * @order.per_tray }
 
 // The fruit in a part tray, which doesn't count.
 pub fn Filling.loose_fruit(self) -> Size {
-  claim result < @order.per_tray
-  claim @fruit_in_trays() + result == @passed * @sampled / @sample_size
+  claim result == @fruit() % @order.per_tray
 
   @fruit_after(0) % @order.per_tray
 }

@@ -62,6 +62,35 @@ pub spec fn Stage.carries_the_belt(self) -> Bool {
   @lane_flows.sum() + @bin_flows.sum() >= @pace.belt_rate
 }
 
+// Whether each order that's being served has a table packing its kind, and every table that's in
+// use packs for exactly one of them.
+pub spec fn Stage.packs_for(self, orders: [Order]) -> Bool {
+  @span.has_one_order_per_kind(orders)
+    and (every at in @span.serving {
+      any lane in @lanes { lane.kind == orders[at].kind }
+    })
+    and (every lane in @lanes {
+      any at in @span.serving { lane.kind == orders[at].kind }
+    })
+}
+
+// Whether the stages run all of the crop's fruit, and no more.
+pub spec fn CropPlan.runs_the_crop(self) -> Bool {
+  @stages.sum(stage => stage.span.fruit) == @crop.fruit
+    and every stage in @stages { stage.span.fruit > 0 }
+}
+
+// Whether each order gets just the whole trays that its kind's fruit makes in the stages that serve
+// it, and the rest of that fruit is loose.
+pub spec fn CropPlan.earns_its_trays(self, orders: [Order]) -> Bool {
+  @fillings.size == orders.size and every at in 0..orders.size {
+    passed = @stages.sum(stage => stage.span.fruit_for(at))
+    fruit = passed * @crop.mix.count(orders[at].kind) / @crop.mix.total
+    @fillings[at].trays() == fruit / orders[at].per_tray
+      and @fillings[at].loose_fruit() == fruit % orders[at].per_tray
+  }
+}
+
 // Whether the crop takes up each of the `given` orders where the `earlier` crops left it.
 pub spec fn CropPlan.follows(self, earlier: [CropPlan], given: [Order]) -> Bool {
   @fillings.size == given.size and every at in 0..given.size {
@@ -78,6 +107,14 @@ pub fn plan_day(line: Line, crops: [Crop], orders: [Order]) -> Plan {
 
   claim every planned in result.crops {
     every stage in planned.stages { stage.carries_the_belt() }
+  }
+
+  claim every planned in result.crops {
+    every stage in planned.stages { stage.packs_for(orders) }
+  }
+
+  claim every planned in result.crops {
+    planned.runs_the_crop() and planned.earns_its_trays(orders)
   }
 
   claim every planned in result.crops { schedule.fit_in(planned.fillings, planned.crop) }
@@ -100,6 +137,11 @@ pub fn plan_day(line: Line, crops: [Crop], orders: [Order]) -> Plan {
       every stage in planned.stages { stage.is_sound(line, planned.crop.mix) }
     }
 
+    invariant every planned in plans {
+      every stage in planned.stages { stage.packs_for(orders) }
+    }
+
+    invariant every planned in plans { planned.runs_the_crop() and planned.earns_its_trays(orders) }
     invariant still_open.size == orders.size
     invariant every at in 0..orders.size {
       still_open[at].is_rest_of(orders[at], trays_for(plans, at))
@@ -128,11 +170,14 @@ fn plan_crop(line: Line, crop: Crop, orders: [Order], edit lanes: List<Lane>) ->
   claim result.crop == crop and schedule.are_for(result.fillings, orders, crop)
   claim schedule.fit_in(result.fillings, result.crop)
   claim every stage in result.stages { stage.is_sound(line, result.crop.mix) }
-  claim every stage in result.stages { stage.carries_the_belt() }
+  claim every stage in result.stages { stage.carries_the_belt() and stage.packs_for(orders) }
+  claim result.runs_the_crop() and result.earns_its_trays(orders)
 
   scheduled = schedule.schedule(line, crop, orders)
   var stages = List<Stage>()
-  for span in scheduled.spans {
+  for done, span in scheduled.spans {
+    invariant stages.map(stage => stage.span) == scheduled.spans[..done]
+    invariant every stage in stages { stage.packs_for(orders) }
     invariant stages.is_empty() or layout.is_workable(line, lanes)
 
     // If an order gives way to another of its kind, there's nothing to switch.
@@ -141,7 +186,21 @@ fn plan_crop(line: Line, crop: Crop, orders: [Order], edit lanes: List<Lane>) ->
       lanes = search.best_lanes(line, crop.mix, kinds, lanes)
     }
 
+    prove every lane in lanes {
+      any at in span.serving { lane.kind == orders[at].kind }
+    } by {
+      prove kinds.has(lane.kind)
+      if kinds.find(lane.kind) is some(i) { prove lane.kind == orders[span.serving[i]].kind }
+    }
+
     stages.push(Stage(line, crop.mix, span, lanes))
+  }
+
+  prove every at in 0..orders.size {
+    stages.sum(stage => stage.span.fruit_for(at)) == scheduled.fillings[at].passed
+  } by {
+    prove stages.sum(stage => stage.span.fruit_for(at))
+      == schedule.fruit_while_serving(stages.map(stage => stage.span), at)
   }
 
   CropPlan { crop, stages, fillings: scheduled.fillings }
@@ -149,6 +208,7 @@ fn plan_crop(line: Line, crop: Crop, orders: [Order], edit lanes: List<Lane>) ->
 
 fn Stage.new(line: Line, mix: Mix, span: Span, lanes: [Lane]) -> Stage {
   proved require layout.is_workable(line, lanes)
+  claim result.span == span and result.lanes == lanes
   claim result.is_sound(line, mix)
   claim result.carries_the_belt() by { carries_the_belt(result, line, mix) }
 

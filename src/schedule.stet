@@ -30,9 +30,30 @@ pub spec fn fruit_in_trays(fillings: [Filling], kind: Kind) -> Int {
   fillings.sum(filling => if filling.order.kind == kind { filling.fruit_in_trays() } else { 0 })
 }
 
+// Whether the span's fruit goes to orders that exist, and each kind's to only one of them.
+pub spec fn Span.has_one_order_per_kind(self, orders: [Order]) -> Bool {
+  (every at in @serving { at < orders.size }) and every j in 0..@serving.size {
+    every i in 0..j { orders[@serving[i]].kind != orders[@serving[j]].kind }
+  }
+}
+
+// The fruit of every kind that goes by while this order is being served.
+pub spec fn fruit_while_serving(spans: [Span], order: Int) -> Int {
+  spans.sum(span => span.fruit_for(order))
+}
+
+pub spec fn Span.fruit_for(self, order: Int) -> Int {
+  if any at in @serving { at == order } { @fruit } else { 0 }
+}
+
 pub fn schedule(line: Line, crop: Crop, orders: [Order]) -> Schedule {
   claim result.spans.sum(span => span.fruit) == crop.fruit
+  claim every span in result.spans { span.fruit > 0 and span.has_one_order_per_kind(orders) }
   claim are_for(result.fillings, orders, crop)
+  claim every at in 0..orders.size {
+    result.fillings[at].passed == fruit_while_serving(result.spans, at)
+  }
+
   claim fit_in(result.fillings, crop) by {
     prove every kind: Kind { fit_for(result.fillings, crop, kind) } by {
       trays_fit(result.fillings, crop, kind)
@@ -45,6 +66,8 @@ pub fn schedule(line: Line, crop: Crop, orders: [Order]) -> Schedule {
     invariant spans.sum(span => span.fruit) + fruit_left == crop.fruit
     invariant are_for(fillings, orders, crop)
     invariant every kind: Kind { passed_for(fillings, kind) + fruit_left <= crop.fruit }
+    invariant every span in spans { span.fruit > 0 and span.has_one_order_per_kind(orders) }
+    invariant every at in 0..orders.size { fillings[at].passed == fruit_while_serving(spans, at) }
     decreases fruit_left
 
     span = run_span(line, edit fillings, fruit_left)
@@ -60,6 +83,11 @@ fn run_span(line: Line, edit fillings: List<Filling>, fruit_left: Size) -> Span 
   require fruit_left > 0
   claim 0 < result.fruit <= fruit_left
   claim same_orders(fillings, old fillings)
+  claim result.has_one_order_per_kind(fillings.map(filling => filling.order))
+  claim every at in 0..fillings.size {
+    fillings[at].passed == (old fillings)[at].passed + result.fruit_for(at)
+  }
+
   claim every kind: Kind {
     passed_for(fillings, kind) <= passed_for(old fillings, kind) + result.fruit
   }
@@ -74,6 +102,11 @@ fn run_span(line: Line, edit fillings: List<Filling>, fruit_left: Size) -> Span 
 
   for done, at in serving {
     invariant same_orders(fillings, old fillings)
+    invariant every i in 0..fillings.size {
+      fillings[i].passed
+        == (old fillings)[i].passed + if any k in 0..done { serving[k] == i } { fruit } else { 0 }
+    }
+
     invariant every i in done..serving.size { fillings[serving[i]].has_room_for(fruit) }
 
     // No kind gains the span's fruit twice, since the kinds still to come haven't gained any.
