@@ -67,19 +67,29 @@ pub fn read_line(line_json: Str, packers_csv: Str) -> Line {
     })
   }
 
+  packers = read_packers(packers_csv)
+
+  // A name that's listed twice has been refused by now, so it can't break Line's rules.
+  prove given.tables.all_distinct(table => table.name)
+  prove packers.all_distinct(packer => packer.name)
+
   Line {
     belt_rate: given.belt_rate,
     bands,
     grades: given.grades,
     tables: given.tables,
     bins: given.bins,
-    packers: read_packers(packers_csv),
+    packers,
   }
 }
 
 fn read_packers(text: Str) -> List<Packer> {
+  claim if succeeds { result.all_distinct(packer => packer.name) }
+
   var packers = List<Packer>(), names = Set<Text>()
   for (place, packer) in rows<Packer>(:packers, text) {
+    invariant every listed in packers { names.has(listed.name) }
+
     add_name(place, "packer", packer.name, edit names)
     packers.push(packer)
   }
@@ -196,6 +206,8 @@ fn rows<T: csv.Csv + Owned>(file: File, text: Str) -> List<(Place, T)> {
 }
 
 fn check_names(place: Place, noun: Str, names: [Text]) {
+  claim if succeeds { names.all_distinct(name => name) }
+
   var seen = Set<Text>()
   for name in names { add_name(place, noun, name, edit seen) }
 }

@@ -38,6 +38,8 @@ test "a table is read as a spreadsheet saves it" {
 
 test "a line that makes no sense is refused" {
   expect line_problem(`"B1"`, `"T1"`) == `line.json: outlet "T1" is listed twice`
+  expect line_problem(`"tables": [`, `"tables": [{"name": "T1", "rate": 9, "places": 1}, `)
+    == `line.json: outlet "T1" is listed twice`
   expect line_problem(`"small"`, `"36"`) == `line.json: size "36" is listed twice`
   expect line_problem(`"1"`, `" "`) == "line.json: every grade needs a name"
   expect line_problem(`["36"]`, `["63"]`) == `line.json: the line has no size called "63"`

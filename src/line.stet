@@ -31,7 +31,14 @@ pub data Line {
   tables: List<Table>,
   bins: List<Bin>,
   packers: List<Packer>,
-} where bins.size > 0  // Even a kind that no sample had needs somewhere to go.
+}
+  where bins.size > 0,  // Even a kind that no sample had needs somewhere to go.
+    every j in 0..tables.size {
+      every i in 0..j { tables[i].name != tables[j].name }
+    },
+    every j in 0..packers.size {
+      every i in 0..j { packers[i].name != packers[j].name }
+    }
 
 pub fn Table.can_pack(self, kind: Kind) -> Bool {
   claim result
