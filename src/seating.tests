@@ -37,7 +37,19 @@ test "three kinds are seated exactly when it can be done, whatever three tables 
       [0, 1, 2].all(table => abilities[table].has(order[table..table + 1]))
     })
 
-    homes = home_tables(line_of(abilities, 3), sizes.map(size => kind(size)), [])
-    expect (homes is not none) == can_be_done
+    line = line_of(abilities, 3)
+    kinds = sizes.map(size => kind(size))
+    expect (home_tables(line, kinds, []) is not none) == can_be_done
+
+    // The schedule relies on that answer, so the search has to get the same one at other costs.
+    var rng = random.new(u64(bits)), previous = List<Lane>()
+    for at, table in line.tables {
+      if rng.choice(abilities[at]) is some(size) {
+        previous.push(Lane(table, kind(size), [line.packers[at]]))
+      }
+    }
+
+    expect (home_tables(line, kinds, previous) is not none) == can_be_done
+    expect (random_home_tables(line, kinds, edit rng) is not none) == can_be_done
   }
 }
