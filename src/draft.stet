@@ -1,8 +1,10 @@
 // A layout that's quick to change and to change back, for the search. Its tables and packers are
 // positions in the line's lists, and a job is a position in the list of kinds to pack.
+part proofs/draft
+
 import ./crop { Kind }
 import ./layout { Lane }
-import ./line { Line, Packer }
+import ./line { Line, Packer, Table }
 import ./seating
 
 pub type Move =
@@ -22,8 +24,8 @@ type Station {
 }
 
 pub type Draft {
-  line: read Line,
-  kinds: [Kind],
+  pub readonly line: read Line,
+  pub readonly kinds: [Kind],
   stations: List<Station>,
   posts: List<Size?>,  // each packer's table
   previous_posts: List<Size?>,
@@ -31,11 +33,26 @@ pub type Draft {
   pub readonly changes: Int,  // the tables switched and packers moved since the previous layout
 }
 
+// Whether its totals are right, each table can pack its job, and none has more packers than places.
+// Every move keeps this true. A packer has just one post, so can't be at two tables.
+pub spec fn Draft.is_sound(self) -> Bool {
+  @is_tallied()
+    and every table, station in @stations { station.crew_size <= @line.tables[table].places }
+}
+
+pub spec fn Draft.is_for(self, line: Line, kinds: [Kind]) -> Bool {
+  identical(@line, line) and identical(@kinds, kinds)
+}
+
 // Starts from the previous lanes, and gives each kind its home table and a packer.
 pub fn Draft.new(line: Line, kinds: [Kind], homes: [Size], previous: [Lane]) -> Draft {
+  proved require seating.are_homes(homes, line, kinds)
+  claim result.is_sound() and result.is_for(line, kinds)
+
   stations = line.tables.map(table => {
     can_do = kinds.map(kind => table.can_pack(kind))
-    previous_job = kinds.find_where(kind => seating.kind_at(table, previous) == kind)
+    was = seating.kind_at(table, previous)
+    previous_job = kinds.find_where(kind => was == kind and table.can_pack(kind))
     Station { can_do, job: previous_job else can_do.find(true), previous_job }
   })
 
@@ -54,16 +71,31 @@ pub fn Draft.new(line: Line, kinds: [Kind], homes: [Size], previous: [Lane]) -> 
     changes: 0,
   }
 
-  for packer in 0..line.packers.size { draft.tally_packer(packer, 1) }
+  for packer in 0..line.packers.size {
+    invariant draft.is_sound() and draft.is_for(line, kinds)
+    invariant every post in draft.posts { post is none }
 
-  for job, home in homes { draft.set_job(home, job) }
+    draft.tally_packer(packer, 1)
+  }
+
+  for job, home in homes {
+    invariant draft.is_sound() and draft.is_for(line, kinds)
+    invariant every i in 0..job { draft.stations[homes[i]].job == i }
+
+    draft.set_job(home, job)
+  }
+
   for packer, post in previous_posts {
-    if post is some(table) and draft.stations[table].job is not none {
-      draft.set_post(packer, table)
-    }
+    invariant draft.is_sound() and draft.is_for(line, kinds)
+    invariant every i in 0..homes.size { draft.stations[homes[i]].job == i }
+
+    if post is some(table) and draft.has_room(table) { draft.set_post(packer, table) }
   }
 
   for home in homes {
+    invariant draft.is_sound() and draft.is_for(line, kinds)
+    invariant every i in 0..homes.size { draft.stations[homes[i]].job == i }
+
     if draft.stations[home].crew_size == 0 { draft.set_post(draft.free_packer(homes), home) }
   }
 
@@ -82,6 +114,9 @@ fn Draft.free_packer(self, homes: [Size]) -> Size {
 // Makes the move and returns the one that undoes it. Returns none, and changes nothing, if the move
 // would overfill a table or give it a kind that it can't pack.
 pub fn Draft.apply(edit self, move: Move) -> Move? {
+  proved require @is_sound()
+  claim @is_sound() and @is_for(old @line, old @kinds)
+
   match move {
     :send(packer, to) => {
       if to is some(table) and not @has_room(table) { return none }
@@ -105,7 +140,19 @@ pub fn Draft.apply(edit self, move: Move) -> Move? {
       crews_fit = @stations[a].crew_size <= @line.tables[b].places
         and @stations[b].crew_size <= @line.tables[a].places
       if not crews_fit or not @swap_jobs(a, b) { return none }
+      spec start = self
       for packer in 0..@posts.size {
+        invariant @is_tallied() and @is_for(start.line, start.kinds)
+        invariant @stations[a].job is not none and @stations[b].job is not none
+        invariant every i in packer..@posts.size { @posts[i] == start.posts[i] }
+        invariant every table in 0..@stations.size {
+          other = if table == a { b } else if table == b { a } else { table }
+          @stations[table].crew_size
+            == start.stations[table].crew_size
+              - crew_size(start.posts[..packer], table)
+              + crew_size(start.posts[..packer], other)
+        }
+
         if @posts[packer] == a {
           @set_post(packer, b)
         } else if @posts[packer] == b {
@@ -123,6 +170,16 @@ fn Draft.has_room(self, table: Size) -> Bool {
 }
 
 fn Draft.swap_jobs(edit self, a: Size, b: Size) -> Bool {
+  proved require @is_sound()
+  claim @is_sound() and @is_for(old @line, old @kinds)
+  claim every table in 0..@stations.size {
+    @stations[table].crew_size == (old @stations)[table].crew_size
+  }
+
+  claim if result {
+    @stations[a].job is not none and @stations[b].job is not none
+  }
+
   job_a = @stations[a].job else return false
   job_b = @stations[b].job else return false
   if not @stations[a].can_do[job_b] or not @stations[b].can_do[job_a] { return false }
@@ -133,12 +190,29 @@ fn Draft.swap_jobs(edit self, a: Size, b: Size) -> Bool {
 }
 
 fn Draft.set_job(edit self, table: Size, job: Size) {
+  proved require @is_tallied() and table < @stations.size
+  proved require job < @kinds.size and @stations[table].can_do[job]
+  claim @is_tallied() and @is_for(old @line, old @kinds) and @posts == old @posts
+  claim every at, station in @stations {
+    station.job == if at == table { some(job) } else { (old @stations)[at].job }
+  }
+
   @tally(table, -1)
   @stations[table].job = job
   @tally(table, 1)
 }
 
 fn Draft.set_post(edit self, packer: Size, post: Size?) {
+  proved require @is_tallied() and packer < @posts.size and @can_post_to(post)
+  claim @is_tallied() and @is_for(old @line, old @kinds)
+  claim @posts == (old @posts).with_item_at(packer, post)
+  claim every table, station in @stations {
+    was = (old @stations)[table]
+    station.job == was.job
+      and station.crew_size
+        == was.crew_size - Int(is_at((old @posts)[packer], table)) + Int(is_at(post, table))
+  }
+
   @tally_packer(packer, -1)
   @posts[packer] = post
   @tally_packer(packer, 1)
@@ -171,18 +245,38 @@ fn Draft.tally(edit self, table: Size, sign: Int) {
 }
 
 pub fn Draft.lanes(self) -> List<Lane> {
+  proved require @is_sound()
+  claim layout.is_workable(@line, result)
+
   var lanes = List<Lane>()
   for table, station in @stations {
+    invariant layout.is_workable(@line, lanes)
+    invariant every lane in lanes {
+      any t in 0..table { @is_lane_at(lane, t) }
+    }
+
     if station.crew_size == 0 { continue }
 
     job = station.job else panic("a table with a crew has a job")
-    var crew = List<Packer>()
-    for packer, post in @posts {
-      if post == table { crew.push(@line.packers[packer]) }
-    }
-
-    lanes.push(Lane(@line.tables[table], @kinds[job], crew))
+    lanes.push(Lane(@line.tables[table], @kinds[job], @crew(table)))
   }
 
   lanes
+}
+
+fn Draft.crew(self, table: Size) -> List<Packer> {
+  proved require @posts.size == @line.packers.size
+  claim result.size == crew_size(@posts, table) and result.all_distinct(packer => packer.name)
+  claim every member in result { @works_at(member, table, @posts.size) }
+
+  var crew = List<Packer>()
+  for packer, post in @posts {
+    invariant crew.size == crew_size(@posts[..packer], table)
+    invariant crew.all_distinct(member => member.name)
+    invariant every member in crew { @works_at(member, table, packer) }
+
+    if post == table { crew.push(@line.packers[packer]) }
+  }
+
+  crew
 }

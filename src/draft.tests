@@ -31,6 +31,12 @@ test "if nobody is free, a new kind takes a packer from a table that has two" {
   expect draft.capacities == [40, 30]
 }
 
+test "a table doesn't keep a kind that it can no longer pack" {
+  line = mixed_line()
+  previous = [Lane(Table { ..line.tables[3], sizes: none }, kind("A"), [line.packers[0]])]
+  expect Draft(line, kinds, [0, 1], previous).lanes().map(lane => lane.table) == line.tables[..2]
+}
+
 type Pick = Int where 0 <= it < 4
 
 test "any moves keep the layout workable and its totals right, and can be undone" (

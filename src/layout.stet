@@ -15,6 +15,7 @@ pub type Lane {
   claim @rate == @table.rate or @rate == @crew.sum(packer => packer.rate)
 
 pub fn Lane.new(table: Table, kind: Kind, crew: [Packer]) -> Lane {
+  proved require table.can_pack(kind) and 1 <= crew.size <= table.places
   claim result.table == table and result.kind == kind and result.crew == crew
 
   Lane { table, kind, crew, rate: min(table.rate, crew.sum(packer => packer.rate)) }
@@ -22,12 +23,18 @@ pub fn Lane.new(table: Table, kind: Kind, crew: [Packer]) -> Lane {
 
 // Whether the lanes use only the line's tables and packers, and none of them twice.
 pub fn is_workable(line: Line, lanes: [Lane]) -> Bool {
-  tables = lanes.map(lane => lane.table)
-  packers = lanes.flat_map(lane => lane.crew)
-  tables.all(table => line.tables.has(table) and tables.count(other => other == table) == 1)
-    and packers.all(packer => {
-      line.packers.has(packer) and packers.count(other => other == packer) == 1
-    })
+  every at, lane in lanes {
+    line.tables.has(lane.table)
+      and (lane.crew.all(packer => line.packers.has(packer)))
+      and (every j in 0..lane.crew.size {
+        every i in 0..j { lane.crew[i].name != lane.crew[j].name }
+      })
+      and every earlier in 0..at { are_apart(lanes[earlier], lane) }
+  }
+}
+
+fn are_apart(a: Lane, b: Lane) -> Bool {
+  a.table.name != b.table.name and a.crew.all(one => b.crew.all(other => one.name != other.name))
 }
 
 // Whether each of the kinds has a lane, and no other kind does.

@@ -30,12 +30,13 @@ pub fn best_lanes(line: Line, mix: Mix, kinds: [Kind], previous: [Lane]) -> List
   claim layout.is_workable(line, result) and layout.packs_exactly(result, kinds)
 
   lanes: List<Lane> = if kinds.is_empty() { [] } else { search(line, mix, kinds, previous) }
-  if not layout.is_workable(line, lanes) { panic("the search used a table or a packer twice") }
   if not layout.packs_exactly(lanes, kinds) { panic("the search left a kind with no table") }
   lanes
 }
 
 fn search(line: Line, mix: Mix, kinds: [Kind], previous: [Lane]) -> List<Lane> {
+  claim layout.is_workable(line, result)
+
   homes = seating.home_tables(line, kinds, previous) else panic("the kinds fit on the line")
   start = Draft(line, kinds, homes, previous)
   goal = Goal(line, mix, kinds, start.lanes())
@@ -99,6 +100,9 @@ fn Goal.score(self, draft: Draft) -> Score? {
 }
 
 fn refine(line: Line, goal: Goal, edit best: Draft, edit rng: random.Rng) {
+  proved require best.is_sound()
+  claim best.is_sound() and best.is_for(old best.line, old best.kinds)
+
   for temperature in refining_temperatures {
     anneal(line, goal, copy best, temperature * goal.change_cost, edit best, edit rng)
   }
@@ -113,6 +117,9 @@ fn anneal(
   edit best: Draft,
   edit rng: random.Rng,
 ) {
+  proved require draft.is_sound() and best.is_sound() and draft.is_for(best.line, best.kinds)
+  claim best.is_sound() and best.is_for(old best.line, old best.kinds)
+
   var score = goal.score(draft) else panic("each job starts with a packer")
   var best_score = goal.score(best)?.exact else panic("each job starts with a packer")
   var temperature = first_temperature
@@ -120,6 +127,9 @@ fn anneal(
   cooling = (last_temperature * goal.change_cost / first_temperature).pow(1.0 / F64(moves))
 
   for _ in 0..moves {
+    invariant draft.is_sound() and draft.is_for(old best.line, old best.kinds)
+    invariant best.is_sound() and best.is_for(old best.line, old best.kinds)
+
     temperature *= cooling
     undo = draft.apply(random_move(line, goal.shares.size, edit rng)) else continue
     allowance = -temperature * (1.0 - rng.float()).ln()
