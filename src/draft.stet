@@ -4,7 +4,7 @@ part proofs/draft
 
 import ./crop { Kind }
 import ./layout { Lane }
-import ./line { Line, Packer, Table }
+import ./line { Line, Packer, Rate, Table }
 import ./seating
 
 pub type Move =
@@ -16,6 +16,7 @@ pub type Move =
 
 // A table with no crew is idle, and its job is the one that it would take up if it got a packer.
 type Station {
+  top_rate: Rate,
   can_do: List<Bool>,
   job: Size?,
   previous_job: Size?,
@@ -40,6 +41,12 @@ pub spec fn Draft.is_sound(self) -> Bool {
     and every table, station in @stations { station.crew_size <= @line.tables[table].places }
 }
 
+pub spec fn Draft.staffs_every_job(self) -> Bool {
+  every job in 0..@kinds.size {
+    any station in @stations { station.works_on(job) }
+  }
+}
+
 pub spec fn Draft.is_for(self, line: Line, kinds: [Kind]) -> Bool {
   identical(@line, line) and identical(@kinds, kinds)
 }
@@ -47,13 +54,13 @@ pub spec fn Draft.is_for(self, line: Line, kinds: [Kind]) -> Bool {
 // Starts from the previous lanes, and gives each kind its home table and a packer.
 pub fn Draft.new(line: Line, kinds: [Kind], homes: [Size], previous: [Lane]) -> Draft {
   proved require seating.are_homes(homes, line, kinds)
-  claim result.is_sound() and result.is_for(line, kinds)
+  claim result.is_sound() and result.is_for(line, kinds) and result.staffs_every_job()
 
   stations = line.tables.map(table => {
     can_do = kinds.map(kind => table.can_pack(kind))
     was = seating.kind_at(table, previous)
     previous_job = kinds.find_where(kind => was == kind and table.can_pack(kind))
-    Station { can_do, job: previous_job else can_do.find(true), previous_job }
+    Station { top_rate: table.rate, can_do, job: previous_job else can_do.find(true), previous_job }
   })
 
   previous_posts: List<Size?> = line.packers.map(packer => {
@@ -92,7 +99,8 @@ pub fn Draft.new(line: Line, kinds: [Kind], homes: [Size], previous: [Lane]) -> 
     if post is some(table) and draft.has_room(table) { draft.set_post(packer, table) }
   }
 
-  for home in homes {
+  for done, home in homes {
+    invariant every i in 0..done { draft.stations[homes[i]].crew_size > 0 }
     invariant draft.is_sound() and draft.is_for(line, kinds)
     invariant every i in 0..homes.size { draft.stations[homes[i]].job == i }
 
@@ -213,6 +221,15 @@ fn Draft.set_post(edit self, packer: Size, post: Size?) {
         == was.crew_size - Int(is_at((old @posts)[packer], table)) + Int(is_at(post, table))
   }
 
+  prove every table in 0..@stations.size {
+    crew_rate(@posts.with_item_at(packer, post), @line.packers, table)
+      == crew_rate(@posts, @line.packers, table)
+        - rate_at(@posts, @line.packers, packer, table)
+        + if is_at(post, table) { @line.packers[packer].rate } else { 0 }
+  } by {
+    crew_rate_after_move(@posts, @line.packers, packer, post, table)
+  }
+
   @tally_packer(packer, -1)
   @posts[packer] = post
   @tally_packer(packer, 1)
@@ -240,17 +257,27 @@ fn Draft.tally(edit self, table: Size, sign: Int) {
   if @stations[table].crew_size == 0 { return }
 
   job = @stations[table].job else panic("a table with a crew has a job")
-  @capacities[job] += sign * min(@line.tables[table].rate, @stations[table].crew_rate)
+  @capacities[job] += sign * min(@stations[table].top_rate, @stations[table].crew_rate)
   if @stations[table].previous_job != job { @changes += sign }
 }
 
 pub fn Draft.lanes(self) -> List<Lane> {
   proved require @is_sound()
   claim layout.is_workable(@line, result)
+  claim if @staffs_every_job() { layout.packs_exactly(result, @kinds) }
 
   var lanes = List<Lane>()
   for table, station in @stations {
     invariant layout.is_workable(@line, lanes)
+    invariant every lane in lanes { @kinds.has(lane.kind) }
+    invariant every t in 0..table {
+      every job in 0..@kinds.size {
+        if @stations[t].works_on(job) {
+          any lane in lanes { lane.kind == @kinds[job] }
+        }
+      }
+    }
+
     invariant every lane in lanes {
       any t in 0..table { @is_lane_at(lane, t) }
     }

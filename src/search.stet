@@ -4,7 +4,7 @@
 import random
 import ./belt
 import ./crop { Kind, Mix }
-import ./draft { Draft, Move }
+import ./draft { Draft, Move, capacities_show_staffing }
 import ./layout { Lane }
 import ./line { Line }
 import ./seating
@@ -29,13 +29,7 @@ const sharpness = 32  // The higher it is, the closer a smooth score is to the e
 pub fn best_lanes(line: Line, mix: Mix, kinds: [Kind], previous: [Lane]) -> List<Lane> {
   claim layout.is_workable(line, result) and layout.packs_exactly(result, kinds)
 
-  lanes: List<Lane> = if kinds.is_empty() { [] } else { search(line, mix, kinds, previous) }
-  if not layout.packs_exactly(lanes, kinds) { panic("the search left a kind with no table") }
-  lanes
-}
-
-fn search(line: Line, mix: Mix, kinds: [Kind], previous: [Lane]) -> List<Lane> {
-  claim layout.is_workable(line, result)
+  if kinds.is_empty() { return [] }
 
   homes = seating.home_tables(line, kinds, previous) else panic("the kinds fit on the line")
   start = Draft(line, kinds, homes, previous)
@@ -54,6 +48,9 @@ fn search(line: Line, mix: Mix, kinds: [Kind], previous: [Lane]) -> List<Lane> {
   refine(line, goal, edit best, edit rng)
   best.lanes()
 }
+
+// The search may wander through drafts that leave a job with nobody, but never keeps one.
+spec fn is_usable(draft: Draft) -> Bool { draft.is_sound() and draft.staffs_every_job() }
 
 // What a draft is judged by. A load is the minutes that each fruit on the belt costs, so the
 // largest load sets the belt rate.
@@ -84,6 +81,9 @@ data Score {
 
 // Returns none if a job has no packer.
 fn Goal.score(self, draft: Draft) -> Score? {
+  proved require draft.is_sound()
+  claim (result is not none) == draft.staffs_every_job() by { capacities_show_staffing(draft) }
+
   var largest = @least_load
   for job, capacity in draft.capacities {
     if capacity == 0 { return none }
@@ -100,8 +100,8 @@ fn Goal.score(self, draft: Draft) -> Score? {
 }
 
 fn refine(line: Line, goal: Goal, edit best: Draft, edit rng: random.Rng) {
-  proved require best.is_sound()
-  claim best.is_sound() and best.is_for(old best.line, old best.kinds)
+  proved require is_usable(best)
+  claim is_usable(best) and best.is_for(old best.line, old best.kinds)
 
   for temperature in refining_temperatures {
     anneal(line, goal, copy best, temperature * goal.change_cost, edit best, edit rng)
@@ -117,8 +117,8 @@ fn anneal(
   edit best: Draft,
   edit rng: random.Rng,
 ) {
-  proved require draft.is_sound() and best.is_sound() and draft.is_for(best.line, best.kinds)
-  claim best.is_sound() and best.is_for(old best.line, old best.kinds)
+  proved require is_usable(draft) and is_usable(best) and draft.is_for(best.line, best.kinds)
+  claim is_usable(best) and best.is_for(old best.line, old best.kinds)
 
   var score = goal.score(draft) else panic("each job starts with a packer")
   var best_score = goal.score(best)?.exact else panic("each job starts with a packer")
@@ -128,7 +128,7 @@ fn anneal(
 
   for _ in 0..moves {
     invariant draft.is_sound() and draft.is_for(old best.line, old best.kinds)
-    invariant best.is_sound() and best.is_for(old best.line, old best.kinds)
+    invariant is_usable(best) and best.is_for(old best.line, old best.kinds)
 
     temperature *= cooling
     undo = draft.apply(random_move(line, goal.shares.size, edit rng)) else continue

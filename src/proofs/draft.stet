@@ -9,6 +9,13 @@ spec fn Draft.is_tallied(self) -> Bool {
     and (every post in @posts { @can_post_to(post) })
     and (every table, station in @stations { station.suits(@line.tables[table], @kinds) })
     and (every table, station in @stations { station.crew_size == crew_size(@posts, table) })
+    and (every table, station in @stations {
+      station.crew_rate == crew_rate(@posts, @line.packers, table)
+    })
+    and @capacities.size == @kinds.size
+    and (every job, capacity in @capacities {
+      capacity == @stations.sum(station => station.rate_for(job))
+    })
 }
 
 spec fn Draft.can_post_to(self, post: Size?) -> Bool {
@@ -20,12 +27,33 @@ spec fn Draft.can_post_to(self, post: Size?) -> Bool {
 }
 
 spec fn Station.suits(self, table: Table, kinds: [Kind]) -> Bool {
-  @can_do.size == kinds.size
+  @top_rate == table.rate
+    and @can_do.size == kinds.size
     and (every job in 0..kinds.size { @can_do[job] == table.can_pack(kinds[job]) })
     and if @job is some(job) { job < kinds.size and @can_do[job] } else { true }
 }
 
 spec fn crew_size(posts: [Size?], table: Int) -> Int { posts.count(post => is_at(post, table)) }
+
+spec fn crew_rate(posts: [Size?], packers: [Packer], table: Int) -> Int {
+  range_list(0, packers.size).sum(packer => rate_at(posts, packers, packer, table))
+}
+
+spec fn rate_at(posts: [Size?], packers: [Packer], packer: Int, table: Int) -> Int {
+  if 0 <= packer < min(posts.size, packers.size) and is_at(posts[packer], table) {
+    packers[packer].rate
+  } else {
+    0
+  }
+}
+
+spec fn Station.rate_for(self, job: Int) -> Int {
+  if @works_on(job) { min(@top_rate, @crew_rate) } else { 0 }
+}
+
+spec fn Station.works_on(self, job: Int) -> Bool {
+  @crew_size != 0 and @job is some(own) and own == job
+}
 
 spec fn is_at(post: Size?, table: Int) -> Bool { post is some(at) and at == table }
 
@@ -39,4 +67,52 @@ spec fn Draft.works_at(self, member: Packer, table: Int, count: Int) -> Bool {
 spec fn Draft.is_lane_at(self, lane: Lane, table: Int) -> Bool {
   @line.tables.get(table) == lane.table
     and every member in lane.crew { @works_at(member, table, @posts.size) }
+}
+
+proof fn crew_rate_after_move(
+  posts: [Size?],
+  packers: [Packer],
+  moved: Int,
+  post: Size?,
+  table: Int,
+) {
+  require posts.size == packers.size, 0 <= moved < posts.size
+  claim crew_rate(posts.with_item_at(moved, post), packers, table)
+    == crew_rate(posts, packers, table)
+      - rate_at(posts, packers, moved, table)
+      + if is_at(post, table) { packers[moved].rate } else { 0 }
+
+  after = posts.with_item_at(moved, post)
+  sum_differs_at(
+    range_list(0, packers.size),
+    moved,
+    packer => rate_at(after, packers, packer, table),
+    packer => rate_at(posts, packers, packer, table),
+  )
+}
+
+proof fn a_crew_has_a_rate(posts: [Size?], packers: [Packer], table: Int) {
+  require posts.size == packers.size
+  claim crew_rate(posts, packers, table) >= 0
+  claim (crew_rate(posts, packers, table) > 0) == (crew_size(posts, table) > 0)
+
+  if posts.find_where(post => is_at(post, table)) is some(packer) {
+    prove rate_at(posts, packers, range_list(0, packers.size)[packer], table) > 0
+  }
+}
+
+// So the search can tell from the totals alone whether a move has left a job with nobody.
+pub proof fn capacities_show_staffing(draft: Draft) {
+  require draft.is_sound()
+  claim draft.staffs_every_job() == every capacity in draft.capacities { capacity != 0 }
+
+  prove every table, station in draft.stations {
+    station.crew_size == 0 or station.crew_rate > 0
+  } by {
+    a_crew_has_a_rate(draft.posts, draft.line.packers, table)
+  }
+
+  prove every job in 0..draft.kinds.size {
+    (draft.capacities[job] != 0) == any station in draft.stations { station.works_on(job) }
+  }
 }
