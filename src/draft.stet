@@ -51,6 +51,37 @@ pub spec fn Draft.is_for(self, line: Line, kinds: [Kind]) -> Bool {
   identical(@line, line) and identical(@kinds, kinds)
 }
 
+// Whether the move keeps to the tables' abilities and places.
+pub spec fn Draft.allows(self, move: Move) -> Bool {
+  match move {
+    :send(_, to) => if to is some(table) {
+      @can_post_to(to) and @fits(@stations[table].crew_size + 1, table)
+    } else {
+      true
+    }
+    :swap_packers(_, _) => true
+    :switch_table(table, job) => @can_post_to(table) and @can_pack(table, job)
+    :swap_jobs(a, b) => @can_swap_jobs(a, b)
+    :swap_lanes(a, b) =>
+      @can_swap_jobs(a, b) and @fits(@stations[a].crew_size, b) and @fits(@stations[b].crew_size, a)
+  }
+}
+
+spec fn Draft.can_swap_jobs(self, a: Size, b: Size) -> Bool {
+  @stations.get(a)?.job is some(job_a)
+    and @stations.get(b)?.job is some(job_b)
+    and @can_pack(a, job_b)
+    and @can_pack(b, job_a)
+}
+
+spec fn Draft.can_pack(self, table: Size, job: Size) -> Bool {
+  table < @line.tables.size and job < @kinds.size and @line.tables[table].can_pack(@kinds[job])
+}
+
+spec fn Draft.fits(self, crew_size: Int, table: Size) -> Bool {
+  table < @line.tables.size and crew_size <= @line.tables[table].places
+}
+
 // Starts from the previous lanes, and gives each kind its home table and a packer.
 pub fn Draft.new(line: Line, kinds: [Kind], homes: [Size], previous: [Lane]) -> Draft {
   proved require seating.are_homes(homes, line, kinds)
@@ -112,8 +143,13 @@ pub fn Draft.new(line: Line, kinds: [Kind], homes: [Size], previous: [Lane]) -> 
 
 // A packer who can leave without emptying a home table, and if possible one who is spare.
 fn Draft.free_packer(self, homes: [Size]) -> Size {
+  proved require @is_sound() and homes.size <= @posts.size
+  proved require any home in homes { home < @stations.size and @stations[home].crew_size == 0 }
+  claim never panics
+
   if @posts.find(none) is some(spare) { return spare }
 
+  proof someone_can_leave(self, homes)
   @posts.find_where(post => {
     post is some(table) and (not homes.has(table) or @stations[table].crew_size > 1)
   }) else panic("there's a packer for each home table")
@@ -124,6 +160,8 @@ fn Draft.free_packer(self, homes: [Size]) -> Size {
 pub fn Draft.apply(edit self, move: Move) -> Move? {
   proved require @is_sound()
   claim @is_sound() and @is_for(old @line, old @kinds)
+  claim if (old self).allows(move) { result is not none }
+  claim if result is some(undo) { @allows(undo) }
 
   match move {
     :send(packer, to) => {
@@ -151,7 +189,8 @@ pub fn Draft.apply(edit self, move: Move) -> Move? {
       spec start = self
       for packer in 0..@posts.size {
         invariant @is_tallied() and @is_for(start.line, start.kinds)
-        invariant @stations[a].job is not none and @stations[b].job is not none
+        invariant @stations[a].job == start.stations[a].job
+          and @stations[b].job == start.stations[b].job
         invariant every i in packer..@posts.size { @posts[i] == start.posts[i] }
         invariant every table in 0..@stations.size {
           other = if table == a { b } else if table == b { a } else { table }
@@ -184,9 +223,8 @@ fn Draft.swap_jobs(edit self, a: Size, b: Size) -> Bool {
     @stations[table].crew_size == (old @stations)[table].crew_size
   }
 
-  claim if result {
-    @stations[a].job is not none and @stations[b].job is not none
-  }
+  claim result == (old self).can_swap_jobs(a, b)
+  claim if result { @can_swap_jobs(a, b) }
 
   job_a = @stations[a].job else return false
   job_b = @stations[b].job else return false

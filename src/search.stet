@@ -137,6 +137,7 @@ fn anneal(
       score = next
       if score.exact < best_score { (best, best_score) = (copy draft, score.exact) }
     } else {
+      prove draft.allows(undo)  // So this never panics.
       _ = draft.apply(undo) else panic("a move can be undone")
     }
   }

@@ -116,3 +116,25 @@ pub proof fn capacities_show_staffing(draft: Draft) {
     (draft.capacities[job] != 0) == any station in draft.stations { station.works_on(job) }
   }
 }
+
+// There are more packers than staffed home tables, so they can't each be alone at one.
+proof fn someone_can_leave(draft: Draft, homes: [Size]) {
+  require draft.is_sound(), homes.size <= draft.posts.size
+  require any home in homes {
+    home < draft.stations.size and draft.stations[home].crew_size == 0
+  }
+
+  claim not every post in draft.posts { is_alone_at_home(draft, homes, post) }
+
+  if every post in draft.posts { is_alone_at_home(draft, homes, post) } {
+    prove every j in 0..draft.posts.size {
+      every i in 0..j { draft.posts[i] != draft.posts[j] }
+    }
+
+    pigeonhole(draft.posts, post => post else 0, homes)
+  }
+}
+
+spec fn is_alone_at_home(draft: Draft, homes: [Size], post: Size?) -> Bool {
+  post is some(table) and homes.has(table) and crew_size(draft.posts, table) <= 1
+}
