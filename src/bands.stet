@@ -38,7 +38,7 @@ pub fn Bands.new(bands: [Band]) -> Bands {
   Bands { list }
 }
 
-spec fn Bands.holds(self, band: Int, weight: Grams) -> Bool {
+pub spec fn Bands.holds(self, band: Int, weight: Grams) -> Bool {
   0 <= band < @list.size
     and @list[band].from_grams <= weight
     and (band == @list.size - 1 or weight < @list[band + 1].from_grams)

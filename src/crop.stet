@@ -15,15 +15,22 @@ pub type Mix { pub readonly total: Size, counts: Map<Kind, Size> }
   claim @counts.values().sum() == @total  // No fruit is lost or counted twice.
 
 fn SampledFruit.kind(self, bands: Bands) -> Kind {
+  claim result.grade == @grade
+  claim any at, band in bands.list { bands.holds(at, @grams) and result.size == band.name }
+
   Kind { size: bands.list[bands.band_of(@grams)].name, grade: @grade }
+}
+
+// Whether each of the sample's fruit is counted once, under its own size and grade.
+pub spec fn Mix.is_of(self, bands: Bands, sample: [SampledFruit]) -> Bool {
+  @total == sample.size and every kind: Kind {
+    @count(kind) == sample.count(fruit => fruit.kind(bands) == kind)
+  }
 }
 
 pub fn Mix.new(bands: Bands, sample: [SampledFruit]) -> Mix {
   require not sample.is_empty()
-  claim result.total == sample.size
-  claim every kind: Kind {
-    result.count(kind) == sample.count(fruit => fruit.kind(bands) == kind)
-  }
+  claim result.is_of(bands, sample)
 
   var counts = Map<Kind, Size>()
   for at, fruit in sample {
@@ -77,6 +84,15 @@ pub fn Crop.estimate(
   bands: Bands,
   sample: [SampledFruit],
 ) -> Crop {
+  spec sample_weight = sample.sum(fruit => fruit.grams.units)
+  spec crop_weight = kilograms.units * 1000
+  claim fails == (sample.is_empty() or crop_weight * sample.size < sample_weight)
+  claim if succeeds {
+    result.fruit * sample_weight <= crop_weight * sample.size < (result.fruit + 1) * sample_weight
+  }
+
+  claim if succeeds { result.grower == grower and result.mix.is_of(bands, sample) }
+
   if sample.is_empty() { fail CropError.no_sample }
 
   crop_milligrams = kilograms.units * 1000
