@@ -14,7 +14,7 @@ import sys
 from collections import Counter
 from fractions import Fraction
 
-SCALE = int(sys.argv[1]) if len(sys.argv) > 1 else 1
+SCALE = float(sys.argv[1]) if len(sys.argv) > 1 else 1
 SIZES = [("small", 0, None), ("42", 72, 42), ("39", 80, 39), ("36", 88, 36), ("33", 102, 33),
          ("30", 113, 30), ("27", 123, 27), ("25", 133, 25), ("22", 143, 22), ("big", 165, None)]
 PER_TRAY = {name: count for name, _, count in SIZES if count}
@@ -24,11 +24,11 @@ rng = random.Random(1)
 tables = {
     f"T{n}": {"name": f"T{n}", "rate": rng.randint(90, 200), "places": rng.randint(1, 3),
               "sizes": rng.sample(sorted(PER_TRAY), 6), "grades": rng.choice([["1"], ["1", "2"]])}
-    for n in range(40 * SCALE)
+    for n in range(round(40 * SCALE))
 }
-packers = {f"P{n}": rng.randint(40, 80) for n in range(60 * SCALE)}
-bins = {f"B{n}": 900 * SCALE + 100 * n for n in range(3)}
-top_rate = 5000 * SCALE
+packers = {f"P{n}": rng.randint(40, 80) for n in range(round(60 * SCALE))}
+bins = {f"B{n}": round(900 * SCALE) + 100 * n for n in range(3)}
+top_rate = round(5000 * SCALE)
 orders = {f"O{n}": (rng.choice(sorted(PER_TRAY)), rng.choice("1112"), rng.randint(100, 2000))
           for n in range(100)}
 crops = {f"G{n}": rng.randint(5000, 40000) for n in range(20)}
@@ -66,6 +66,7 @@ def rows_of(text, first_cell):
 
 
 def check_stage(stage, shares):
+    """Returns the stage's belt rate."""
     belt_rate = int(re.search(r"^Belt rate (\d+)", stage, re.M)[1])
     capacities, flows, working, lanes = Counter(), Counter(), [], []
     for row in rows_of(stage, "T"):
@@ -93,34 +94,111 @@ def check_stage(stage, shares):
     for name, _, _, flow, rate in rows_of(stage, "B"):
         exact = belt_rate * binned * Fraction(bins[name], sum(bins.values()))
         assert int(flow) == math.ceil(exact) <= int(rate) == bins[name], (name, stage)
+    return belt_rate
 
 
-def check_crop(grower, text):
-    """Returns the trays that the crop gave each order."""
+def can_seat(kinds):
+    """Whether each kind can have a packer and a table of its own, by augmenting paths."""
+    seated = {}
+
+    def seat(kind, tried):
+        for name, table in tables.items():
+            if name not in tried and kind[0] in table["sizes"] and kind[1] in table["grades"]:
+                tried.add(name)
+                if name not in seated or seat(seated[name], tried):
+                    seated[name] = kind
+                    return True
+        return False
+
+    return len(kinds) <= len(packers) and all(seat(kind, set()) for kind in kinds)
+
+
+def time_text(seconds):
+    hours, minutes = divmod((seconds + 30) // 60, 60)
+    return f"{seconds} s" if seconds < 60 else f"{hours} h {minutes} min".removeprefix("0 h ")
+
+
+def check_crop(grower, text, to_go):
+    """Runs the crop through its printed stages, and takes the trays that it packs off `to_go`."""
     sample = samples[grower]
     kinds = Counter(([name for name, low, _ in SIZES if low <= grams][-1], grade)
                     for grams, grade in sample)
-    shares = {kind: Fraction(count, len(sample)) for kind, count in kinds.items()}
-    stages = text.split("\nStage ")[1:]
-    assert stages, text
-    for stage in stages:
-        check_stage(stage, shares)
+    shares = Counter({kind: Fraction(count, len(sample)) for kind, count in kinds.items()})
+    fruit = crops[grower] * 1000 * len(sample) // sum(grams for grams, _ in sample)
+    trays_per_fruit = {order: Fraction(shares[size, grade], PER_TRAY[size])
+                       for order, (size, grade, _) in orders.items()}
 
-    fruit = Fraction(crops[grower] * 1000 * len(sample), sum(grams for grams, _ in sample))
-    trays, in_trays = Counter(), Counter()
-    for order, size, grade, count, *_ in rows_of(text, "O"):
-        trays[order] = int(count.replace(",", ""))
-        in_trays[size, grade] += trays[order] * PER_TRAY[size]
+    left, got, seconds, belt_rates = fruit, Counter(), 0, []  # `got` includes part trays.
+    for stage in text.split("\nStage ")[1:]:
+        belt_rate = check_stage(stage, shares)
+        serving = {}
+        for order, (size, grade, _) in orders.items():
+            at_most = min(to_go[order], int(got[order] + left * trays_per_fruit[order]))
+            is_free = (size, grade) not in serving.values()
+            if at_most > got[order] and is_free and can_seat([*serving.values(), (size, grade)]):
+                serving[order] = size, grade
+        assert {row[3] for row in rows_of(stage, "T") if row[1] != "idle"} == set(serving), stage
+
+        span = min([left, *(math.ceil((to_go[order] - got[order]) / trays_per_fruit[order])
+                            for order in serving)])
+        got.update({order: span * trays_per_fruit[order] for order in serving})
+        left -= span
+        took = math.ceil(Fraction(span * 60, belt_rate))
+        heading = stage.splitlines()[0]
+        full = [order for order in serving if got[order] >= to_go[order]]
+        assert span > 0 and f": {time_text(took)}, until " in heading, stage
+        assert re.findall(r"O\d+", heading) == (full if left else []), stage
+        seconds += took
+        belt_rates.append(belt_rate)
+
+    assert left == 0 and f"about {fruit:,} fruit, in {time_text(seconds)}\n" in text, grower
+    assert f"\nBottleneck at {min(belt_rates)}: " in text, grower
+
+    expected, in_trays = [], Counter()
+    for order, (size, grade, _) in orders.items():
+        trays, loose = divmod(int(got[order] * PER_TRAY[size]), PER_TRAY[size])
+        to_go[order] -= trays
+        in_trays[size, grade] += trays * PER_TRAY[size]
+        if trays:
+            expected.append([order, size, grade, f"{trays:,}", f"{loose:,}", f"{to_go[order]:,}"])
+    assert rows_of(text, "O") == expected, grower
     assert all(count <= fruit * shares[kind] for kind, count in in_trays.items()), grower
-    return trays
+
+
+def check_changes(stages):
+    """Checks what each stage says about switches, moves and spare packers."""
+    before = None
+    for stage in stages:
+        rows = rows_of(stage, "T")
+        assert [row[0] for row in rows] == list(tables), stage
+        now = {row[0]: (f"size {row[1]} grade {row[2]}", row[6].replace("*", "").split(", "))
+               for row in rows if row[1] != "idle"}
+        for name, *cells in rows:
+            old_kind, old_crew = (now if before is None else before).get(name, (None, []))
+            if name not in now:
+                assert cells[1:] == (["closes"] if old_kind else []), (name, stage)
+                continue
+            kind, crew = now[name]
+            marked = ", ".join(packer + "*" * (packer not in old_crew) for packer in crew)
+            switch = [] if old_kind == kind else [f"from {old_kind}" if old_kind else "opens"]
+            assert cells[5:] == [marked, *switch], (name, stage)
+
+        spare = [packer for packer in packers if all(packer not in crew for _, crew in now.values())]
+        assert re.findall(r"^Spare packers: (.*)", stage, re.M) == [", ".join(spare)] * bool(spare)
+        before = now
 
 
 write_day()
 plan = subprocess.check_output([os.environ["PROGRAM"], "day"], text=True)
 _, *crop_texts, summary = re.split(r"^== .* ==$", plan, flags=re.M)
 assert len(crop_texts) == len(crops)
-packed = sum(map(check_crop, crops, crop_texts), Counter())
-assert packed and len(rows_of(summary, "O")) == len(orders)
-for order, _, _, *counts in rows_of(summary, "O"):
-    ordered, given, short = (int(count.replace(",", "")) for count in counts)
-    assert ordered == orders[order][2] == given + short and given == packed[order] <= ordered, order
+to_go = {order: trays for order, (_, _, trays) in orders.items()}
+for grower, text in zip(crops, crop_texts):
+    check_crop(grower, text, to_go)
+check_changes(plan.split("\nStage ")[1:])
+
+assert 0 in to_go.values() and [row[0] for row in rows_of(summary, "O")] == list(orders)
+for order, size, grade, *counts in rows_of(summary, "O"):
+    ordered, given, short = (int(count.replace(",", "")) for count in counts[:3])
+    assert (size, grade, ordered) == orders[order] and ordered == given + short, order
+    assert short == to_go[order] >= 0, order
