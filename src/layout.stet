@@ -69,6 +69,6 @@ pub fn capacity(line: Line, lanes: [Lane], to: Destination) -> Int {
 }
 
 pub proof fn every_kind_has_somewhere_to_go(line: Line, lanes: [Lane], kind: Kind) {
-  claim capacity(line, lanes, destination(lanes, kind)) > 0
+  claim total_rate(line, lanes, destination(lanes, kind)) > 0
   claim destination(lanes, kind) == :tables(kind) or every lane in lanes { lane.kind != kind }
 }
