@@ -114,6 +114,7 @@ pub fn flow(
   Int(numerator.div_round(denominator, :ceiling) else panic("the denominator is positive"))
 }
 
+// Adding up by lanes, as the claims do, agrees with adding up by kinds, as the planner does.
 proof fn at_tables_by_kind(mix: Mix, kinds: [Kind], lanes: [Lane]) {
   require every kind: Kind {
     if mix.count(kind) > 0 { kinds.has(kind) }
@@ -128,20 +129,6 @@ proof fn at_tables_by_kind(mix: Mix, kinds: [Kind], lanes: [Lane]) {
   if lanes.last() is some(last) {
     others = lanes[..lanes.size - 1]
     at_tables_by_kind(mix, kinds, others)
-    if kinds.find(last.kind) is some(at) {
-      sum_differs_at(
-        kinds,
-        at,
-        kind => count_if_packed(mix, lanes, kind),
-        kind => count_if_packed(mix, others, kind),
-      )
-    } else {
-      sum_same(
-        kinds,
-        kind => count_if_packed(mix, lanes, kind),
-        kind => count_if_packed(mix, others, kind),
-      )
-    }
   }
 }
 

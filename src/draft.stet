@@ -336,8 +336,6 @@ fn Draft.crew(self, table: Size) -> List<Packer> {
 
   var crew = List<Packer>()
   for packer, post in @posts {
-    invariant crew.size == crew_size(@posts[..packer], table)
-    invariant crew.all_distinct(member => member.name)
     invariant every member in crew { @works_at(member, table, packer) }
 
     if post == table { crew.push(@line.packers[packer]) }

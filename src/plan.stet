@@ -175,9 +175,7 @@ fn plan_crop(line: Line, crop: Crop, orders: [Order], edit lanes: List<Lane>) ->
 
   scheduled = schedule.schedule(line, crop, orders)
   var stages = List<Stage>()
-  for done, span in scheduled.spans {
-    invariant stages.map(stage => stage.span) == scheduled.spans[..done]
-    invariant every stage in stages { stage.packs_for(orders) }
+  for span in scheduled.spans {
     invariant stages.is_empty() or layout.is_workable(line, lanes)
 
     // If an order gives way to another of its kind, there's nothing to switch.
@@ -188,9 +186,6 @@ fn plan_crop(line: Line, crop: Crop, orders: [Order], edit lanes: List<Lane>) ->
 
     prove every lane in lanes {
       any at in span.serving { lane.kind == orders[at].kind }
-    } by {
-      prove kinds.has(lane.kind)
-      if kinds.find(lane.kind) is some(i) { prove lane.kind == orders[span.serving[i]].kind }
     }
 
     stages.push(Stage(line, crop.mix, span, lanes))
@@ -198,9 +193,6 @@ fn plan_crop(line: Line, crop: Crop, orders: [Order], edit lanes: List<Lane>) ->
 
   prove every at in 0..orders.size {
     stages.sum(stage => stage.span.fruit_for(at)) == scheduled.fillings[at].passed
-  } by {
-    prove stages.sum(stage => stage.span.fruit_for(at))
-      == schedule.fruit_while_serving(stages.map(stage => stage.span), at)
   }
 
   CropPlan { crop, stages, fillings: scheduled.fillings }

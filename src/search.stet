@@ -127,6 +127,7 @@ fn anneal(
   cooling = (last_temperature * goal.change_cost / first_temperature).pow(1.0 / F64(moves))
 
   for _ in 0..moves {
+    // The wandering draft always keeps to the line's rules, and the best one also staffs every job.
     invariant draft.is_sound() and draft.is_for(old best.line, old best.kinds)
     invariant is_usable(best) and best.is_for(old best.line, old best.kinds)
 

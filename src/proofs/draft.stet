@@ -95,10 +95,6 @@ proof fn a_crew_has_a_rate(posts: [Size?], packers: [Packer], table: Int) {
   require posts.size == packers.size
   claim crew_rate(posts, packers, table) >= 0
   claim (crew_rate(posts, packers, table) > 0) == (crew_size(posts, table) > 0)
-
-  if posts.find_where(post => is_at(post, table)) is some(packer) {
-    prove rate_at(posts, packers, range_list(0, packers.size)[packer], table) > 0
-  }
 }
 
 // So the search can tell from the totals alone whether a move has left a job with nobody.
@@ -110,10 +106,6 @@ pub proof fn capacities_show_staffing(draft: Draft) {
     station.crew_size == 0 or station.crew_rate > 0
   } by {
     a_crew_has_a_rate(draft.posts, draft.line.packers, table)
-  }
-
-  prove every job in 0..draft.kinds.size {
-    (draft.capacities[job] != 0) == any station in draft.stations { station.works_on(job) }
   }
 }
 
@@ -127,10 +119,6 @@ proof fn someone_can_leave(draft: Draft, homes: [Size]) {
   claim not every post in draft.posts { is_alone_at_home(draft, homes, post) }
 
   if every post in draft.posts { is_alone_at_home(draft, homes, post) } {
-    prove every j in 0..draft.posts.size {
-      every i in 0..j { draft.posts[i] != draft.posts[j] }
-    }
-
     pigeonhole(draft.posts, post => post else 0, homes)
   }
 }

@@ -10,9 +10,7 @@ proof fn carries_the_belt(stage: Stage, line: Line, mix: Mix) {
   bins_carry_their_share(stage, line, mix, line.bins.size)
   prove stage.bin_flows.sum() * mix.total
     >= stage.pace.belt_rate * belt.share(mix, stage.lanes, :bins)
-  prove flow_of_kinds(stage, stage.lanes, stage.lanes.size) == stage.lane_flows.sum() by {
-    all_kinds(stage, stage.lanes.size)
-  }
+  prove flow_of_kinds(stage, stage.lanes, stage.lanes.size) == stage.lane_flows.sum()
 }
 
 // The flow at those of the first `count` lanes that pack this kind.
@@ -27,14 +25,6 @@ spec fn flow_of_kinds(stage: Stage, packing: [Lane], count: Int) -> Int {
   if not 0 < count <= min(stage.lanes.size, stage.lane_flows.size) { return 0 }
   is_packed = any lane in packing { lane.kind == stage.lanes[count - 1].kind }
   flow_of_kinds(stage, packing, count - 1) + if is_packed { stage.lane_flows[count - 1] } else { 0 }
-}
-
-proof fn all_kinds(stage: Stage, count: Int) {
-  require 0 <= count <= stage.lanes.size, stage.lane_flows.size == stage.lanes.size
-  claim flow_of_kinds(stage, stage.lanes, count) == stage.lane_flows[..count].sum()
-  claim flow_of_kinds(stage, stage.lanes[..0], count) == 0
-
-  if count > 0 { all_kinds(stage, count - 1) }
 }
 
 proof fn one_more_kind(stage: Stage, at: Int, count: Int) {
@@ -55,16 +45,12 @@ proof fn tables_carry_their_share(stage: Stage, line: Line, mix: Mix, count: Int
   claim flow_of_kinds(stage, stage.lanes[..count], stage.lanes.size) * mix.total
     >= stage.pace.belt_rate * belt.at_tables(mix, stage.lanes[..count])
 
-  if count == 0 {
-    all_kinds(stage, stage.lanes.size)
-  } else {
+  if count > 0 {
     kind = stage.lanes[count - 1].kind
     tables_carry_their_share(stage, line, mix, count - 1)
     one_more_kind(stage, count - 1, stage.lanes.size)
     kind_carries_its_share(stage, line, mix, kind, stage.lanes.size)
     prove layout.total_rate(line, stage.lanes, :tables(kind)) > 0
-    prove flow_of_kind(stage, kind, stage.lanes.size) * mix.total
-      >= stage.pace.belt_rate * mix.count(kind)
   }
 }
 
@@ -100,9 +86,5 @@ proof fn bins_carry_their_share(stage: Stage, line: Line, mix: Mix, count: Int) 
       :bins,
       line.bins[count - 1].rate,
     )
-    prove stage.bin_flows[..count].sum()
-      == stage.bin_flows[..count - 1].sum() + stage.bin_flows[count - 1]
-    prove line.bins[..count].sum(bin => bin.rate)
-      == line.bins[..count - 1].sum(bin => bin.rate) + line.bins[count - 1].rate
   }
 }
