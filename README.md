@@ -42,15 +42,24 @@ It exits with 1 for a mistake in a file, 2 for a wrong argument or a file that c
 ## What's proved, and what isn't
 Flows and trays are estimates, so all of this takes each crop to be like its sample throughout.
 
-**Proved,** for every line, crop and list of orders:
+**Proved,** of any plan that's made, for every line, crop and list of orders:
 - In every stage, no kind's tables get more fruit than they and their packers can pack, the bins get no more than they can take, and no outlet's planned flow is above its rate. The belt is never above its top rate.
+- The outlets carry the whole belt. The bins are planned for all of the fruit that no table is packing, and a stage's flows add up to at least its belt rate.
 - Each outlet's planned flow is the smallest whole number that isn't below its exact flow: the belt rate, times its group's share of the sample, times its own rate over the group's total rate. A group is the tables that are packing one kind, or all of the bins.
-- For a stage's lanes, the belt rate is the fastest whole one that's safe, and one more would break the limit that's named as the bottleneck.
+- A table's rate is exactly the lower of its top rate and its packers' total. For a stage's lanes, the belt rate is the fastest whole one that's safe, and one more would break the limit that's named as the bottleneck.
+- A table packs one kind at a time, and only one that it can. It has no more packers than places, nobody is at two tables, and every table and packer is the line's own.
 - Every kind of fruit, sampled or not, goes to tables or bins that can take some.
-- Every weight falls in exactly one size band, and each sampled fruit is counted once.
-- An order counts only whole trays, and never gets more than it asked for.
+- Every weight falls in exactly one size band, and each sampled fruit is counted once, under that size and its own grade. A crop's number of fruit is its weight over the sample's mean weight, rounded down.
+- A crop's stages add up to its fruit. In each, every order that's being served has a table packing its kind, and every table in use packs for exactly one such order.
+- An order's trays from a crop are just the whole ones that its kind's fruit makes in the stages that serve it. It keeps its kind and its size's tray count all day, never gets more than it asked for, and is short by exactly the rest.
 - A crop's trays of each kind can all be filled from that grower's own fruit, so none needs another's.
 
-**Checked on every run:** no table or packer is used twice at once, a table packs only what it can and has no more packers than places, and each order that's being served has a table.
+The proofs start from the line, samples and orders as they were read, and end at the plan before it's printed. They don't say that an order is ever served, or that a plan is always made.
 
-**Only tested:** the two sums that the proofs of flow share with the planner (which fruit goes to a group of outlets, and their total rate), reading the files, estimating the number of fruit in a crop, which orders are served when, the printed text and times, and how good the layout is. The search for a layout can miss the best one. In the tests it's within 1% of an exhaustive search on small lines, and uses at least 97% of the packers' speed on large ones.
+**Checked on every run:** that the library which first matches kinds to tables gives each kind a different one. The proof that a served order has a table rests on that. If it didn't, or an index or a number were out of range, the program would stop with no plan.
+
+**Only tested:**
+- Reading the files, which includes giving each crop its own grower's sample.
+- Which orders are served when, and that tables are found for a set of kinds whenever that can be done.
+- The printed text and times. test/large.py works these out again from the files, for a large line and a cramped one: the flows, belt rates, orders served, trays, times, switches and moves.
+- How good the layout is, and how few people it moves. The search can miss the best one. In the tests it's within 1% of an exhaustive search on small lines, and uses at least 97% of the packers' speed on large ones.
