@@ -138,3 +138,12 @@ test "on a large line, finishing a small kind leaves most packers where they are
   // A tenth of the fruit no longer needs packing, so the belt can go up to 11% faster.
   expect belt.pace(line, mix, after).belt_rate * 100 >= belt.pace(line, mix, before).belt_rate * 110
 }
+
+test "a finished kind's table closes, and doesn't switch to help one that's keeping up" {
+  line = fixtures.line(alike_tables(10, places: 3), List.filled(20, 50), belt_rate: 200)
+  previous = [
+    Lane(line.tables[0], kind("A"), line.packers[..2]),
+    Lane(line.tables[1], kind("B"), line.packers[2..5]),
+  ]
+  expect best_lanes(line, fixtures.mix([1, 1]), first_kinds(1), previous) == previous[..1]
+}
