@@ -147,3 +147,103 @@ test "a finished kind's table closes, and doesn't switch to help one that's keep
   ]
   expect best_lanes(line, fixtures.mix([1, 1]), first_kinds(1), previous) == previous[..1]
 }
+
+// A layout as the manager sees it: each table's kind, and each packer's table.
+data Floor { jobs: List<Kind?>, posts: List<Size?> }
+
+fn Floor.new(line: Line, lanes: [Lane]) -> Floor {
+  Floor {
+    jobs: line.tables.map(table => lanes.first_where(lane => lane.table == table)?.kind),
+    posts: line.packers.map(packer => {
+      own = try lanes.first_where(lane => lane.crew.has(packer))
+      line.tables.find(own.table)
+    }),
+  }
+}
+
+// It's 0 if a table is overfull, or a kind has nobody. The bins are taken to keep up.
+fn Floor.belt_rate(self, line: Line, mix: Mix, kinds: [Kind]) -> Int {
+  var crews = line.tables.map(_ => List<Int>())
+  for packer, post in @posts {
+    if post is some(table) { crews[table].push(line.packers[packer].rate) }
+  }
+
+  var rate: Int = line.belt_rate
+  for packed in kinds {
+    var capacity = 0
+    for at, table in line.tables {
+      if crews[at].size > table.places { return 0 }
+      if @jobs[at] == packed { capacity += min(table.rate, crews[at].sum()) }
+    }
+
+    rate = min(rate, capacity * mix.total / mix.count(packed))
+  }
+
+  rate
+}
+
+// The floors with one of its moves or switches left out, with two that trade places left out, or
+// with no change at all.
+fn Floor.with_fewer_changes(self, before: Floor) -> List<Floor> {
+  var floors = List<Floor>()
+  for packer, post in @posts {
+    was = before.posts[packer]
+    if post is none or post == was { continue }
+
+    floors.push(@with_post(packer, none))
+    floors.push(@with_post(packer, was))
+    for other, theirs in @posts {
+      if theirs == was and before.posts[other] == post {
+        floors.push(@with_post(packer, was).with_post(other, post))
+      }
+    }
+  }
+
+  for table, job in @jobs {
+    was = before.jobs[table]
+    if job is none or job == was { continue }
+
+    floors.push(@with_job(table, was))
+    for other, theirs in @jobs {
+      if was is not none and theirs == was and before.jobs[other] == job {
+        floors.push(@with_job(table, was).with_job(other, job))
+      }
+    }
+  }
+
+  if not floors.is_empty() { floors.push(before) }
+  floors
+}
+
+fn Floor.with_post(take self, packer: Size, post: Size?) -> Floor {
+  @posts[packer] = post
+  self
+}
+
+fn Floor.with_job(take self, table: Size, job: Kind?) -> Floor {
+  @jobs[table] = job
+  self
+}
+
+// On a slow line, a change can gain a few percent and still not a whole fruit a minute.
+test "through a day's stages, leaving out any switch or move would slow the belt" {
+  set_time_limit(120s)
+  var rng = random.new(each(0..30))
+  var line = Line { ..random_line(edit rng, 8, 14), belt_rate: rng.between(400, 1000) }
+  if each(false, true) {
+    for edit packer in line.packers { packer.rate = rng.between(1, 5) }
+  }
+
+  var previous = List<Lane>()
+  for count in [4, 3, 3, 2, 4] {
+    kinds = first_kinds(count)
+    mix = fixtures.mix(List.filled_by(4, _ => rng.between(10, 50)))
+    lanes = best_lanes(line, mix, kinds, previous)
+    after = Floor(line, lanes)
+    for floor in after.with_fewer_changes(Floor(line, previous)) {
+      expect floor.belt_rate(line, mix, kinds) < after.belt_rate(line, mix, kinds)
+    }
+
+    previous = lanes
+  }
+}
