@@ -6,7 +6,7 @@ import ./belt
 import ./crop { Kind, Mix }
 import ./draft { Draft, Move, capacities_show_staffing }
 import ./layout { Lane }
-import ./line { Line }
+import ./line { Line, Rate }
 import ./seating
 
 // Switching every table and moving every packer is only worth it for this share of the belt rate.
@@ -46,6 +46,7 @@ pub fn best_lanes(line: Line, mix: Mix, kinds: [Kind], previous: [Lane]) -> List
   }
 
   refine(line, goal, edit best, edit rng)
+  take_back_needless_changes(mix, edit best)
   best.lanes()
 }
 
@@ -155,4 +156,57 @@ fn random_move(line: Line, jobs: Size, edit rng: random.Rng) -> Move {
     10 => :swap_jobs(table, rng.below(line.tables.size))
     else => :swap_lanes(table, rng.below(line.tables.size))
   }
+}
+
+// Annealing can leave changes that gain nothing. Its smooth score favors room to spare, it doesn't
+// round the belt rate, and closing a table only pays once the last of its crew has left.
+fn take_back_needless_changes(mix: Mix, edit draft: Draft) {
+  proved require is_usable(draft)
+  claim is_usable(draft) and draft.is_for(old draft.line, old draft.kinds)
+
+  belt_rate = belt.pace(draft.line, mix, draft.lanes()).belt_rate
+  while take_back_a_change(mix, belt_rate, edit draft) {}
+}
+
+// Returns false if every way back would take the belt below this rate.
+fn take_back_a_change(mix: Mix, belt_rate: Rate, edit draft: Draft) -> Bool {
+  proved require is_usable(draft)
+  claim is_usable(draft) and draft.is_for(old draft.line, old draft.kinds)
+
+  for moves in draft.ways_back() {
+    var simpler = copy draft
+    if apply_all(moves, edit simpler) and keeps_up(simpler, mix, belt_rate) {
+      draft = simpler
+      return true
+    }
+  }
+
+  false
+}
+
+// Stops and returns false at a move that isn't allowed.
+fn apply_all(moves: [Move], edit draft: Draft) -> Bool {
+  proved require draft.is_sound()
+  claim draft.is_sound() and draft.is_for(old draft.line, old draft.kinds)
+
+  for move in moves {
+    invariant draft.is_sound() and draft.is_for(old draft.line, old draft.kinds)
+
+    if draft.apply(move) is none { return false }
+  }
+
+  true
+}
+
+// Whether each job's tables can pack their share of the belt.
+fn keeps_up(draft: Draft, mix: Mix, belt_rate: Rate) -> Bool {
+  proved require draft.is_sound()
+  claim if result { draft.staffs_every_job() } by { capacities_show_staffing(draft) }
+
+  for job, capacity in draft.capacities {
+    limit = belt.rate_limit(belt_rate, capacity, mix.count(draft.kinds[job]), mix.total)
+    if capacity == 0 or limit < belt_rate { return false }
+  }
+
+  true
 }
