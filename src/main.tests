@@ -316,6 +316,13 @@ test "an outlet that gets no fruit shows 0" {
     """)
 }
 
+test "a stage of 89.5 s is printed as 1 min" {
+  plan =
+    plan_one_order(belt_rate: 1200, tables: [600], bins: [600], grams: [110, 90], kilograms: 179)
+  expect plan.contains("about 1,790 fruit, in 1 min\nBelt rate: 1200\n")
+  expect plan.contains("Stage 1: 1 min, until the crop ends\n")
+}
+
 fn number_at(row: Str, word: Size) -> Int {
   row.words().get(word)?.to_int() else panic("the row has a number there")
 }
