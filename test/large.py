@@ -114,8 +114,10 @@ def can_seat(kinds):
 
 
 def time_text(seconds):
+    if seconds <= 59:
+        return f"{math.ceil(seconds)} s"
     hours, minutes = divmod((seconds + 30) // 60, 60)
-    return f"{seconds} s" if seconds < 60 else f"{hours} h {minutes} min".removeprefix("0 h ")
+    return f"{hours} h {minutes} min".removeprefix("0 h ")
 
 
 def check_crop(grower, text, to_go):
@@ -143,7 +145,7 @@ def check_crop(grower, text, to_go):
                             for order in serving)])
         got.update({order: span * trays_per_fruit[order] for order in serving})
         left -= span
-        took = math.ceil(Fraction(span * 60, belt_rate))
+        took = Fraction(span * 60, belt_rate)
         heading = stage.splitlines()[0]
         full = [order for order in serving if got[order] >= to_go[order]]
         assert span > 0 and f": {time_text(took)}, until " in heading, stage
