@@ -22,7 +22,7 @@ None.
 - A kind's fruit goes to one order at a time. An order gets no table if the rest of the crop can't give it another whole tray.
 - A kind's tables share its fruit in proportion to their rates, and so do the bins. An outlet that gets no fruit shows a flow of 0, and one that gets any shows at least 1. The printed flows may add up to more than the belt rate.
 - Part trays of one kind and one crop are taken to be combined across tables. What's left is reported as loose fruit, and isn't carried to the next crop.
-- A stage's time is rounded up to whole seconds, and a crop's is the sum of those. From a minute on, it's then printed to the nearest minute, so 89.5 s shows as 2 min.
+- A stage's or a crop's time is the exact one, rounded once: to the nearest minute, or up to whole seconds if it's under a minute. So the stages' printed times may not add up to the crop's.
 - Switches and changes of grower take no time in the plan.
 - A table is switched or a packer moved only if that's needed, or speeds up the belt: changing everything has to gain about 5%, and each change its share of that. Packers who wouldn't speed it up may be left spare.
 - A crop's bottleneck is that of its slowest stage. If the belt's top rate ties with an outlet, the belt is named.

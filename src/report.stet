@@ -1,4 +1,5 @@
 // Writes a plan out for the packhouse manager.
+import big { Integer }
 import printf
 import unicode { Align }
 import ./crop { Crop, Kind }
@@ -180,13 +181,25 @@ fn order_name(order: Order) -> Text { "{order.name} ({kind_name(order.kind)})" }
 
 fn kind_name(kind: Kind) -> Text { "size {kind.size} grade {kind.grade}" }
 
-// How long the belt runs for, to the nearest minute.
+// How long the belt runs for, to the nearest minute, or if it's less, in seconds rounded up.
 fn time(stages: [Stage]) -> Text {
-  seconds = stages.sum(stage => (stage.span.fruit * 60).ceil_div(stage.pace.belt_rate))
+  seconds = running_time(stages, units_per_minute: 60, rounding: :ceiling)
   if seconds < 60 { return "{seconds} s" }
 
-  minutes = (seconds + 30) / 60
+  minutes = running_time(stages, units_per_minute: 1, rounding: :half_up)
   if minutes < 60 { "{minutes} min" } else { "{minutes / 60} h {minutes % 60} min" }
+}
+
+// Adds up the stages' times as exact fractions, and rounds only their sum.
+fn running_time(stages: [Stage], units_per_minute: Int, rounding: Round) -> Int {
+  var numerator = Integer.from_int(0), denominator = Integer.from_int(1)
+  for stage in stages {
+    numerator = numerator.mul_int(stage.pace.belt_rate).add(denominator.mul_int(stage.span.fruit))
+    denominator = denominator.mul_int(stage.pace.belt_rate)
+  }
+
+  numerator.mul_int(units_per_minute).div_rounded(denominator, rounding)?.to_int()
+    else panic("a belt carries at least one fruit a minute")
 }
 
 // A line of text. Names come from files, so they may hold characters that a terminal would act on.
