@@ -40,22 +40,27 @@ pub spec fn floods(line: Line, mix: Mix, lanes: [Lane], to: Destination, belt_ra
   belt_rate * share(mix, lanes, to) > total_rate(line, lanes, to) * mix.total
 }
 
-// Whether one more fruit a minute would be too much for the bottleneck.
+// Whether the belt can run at this rate, and floods neither the bins nor a table that's in use.
+pub spec fn is_safe(line: Line, mix: Mix, lanes: [Lane], belt_rate: Int) -> Bool {
+  belt_rate <= line.belt_rate
+    and not floods(line, mix, lanes, :bins, belt_rate)
+    and every lane in lanes { not floods(line, mix, lanes, :tables(lane.kind), belt_rate) }
+}
+
+// Whether one more fruit a minute would be too much for the bottleneck. The belt wins a tie. A kind
+// with no table can't be the bottleneck, though it would flood at any rate.
 pub spec fn Pace.is_at_its_limit(self, line: Line, mix: Mix, lanes: [Lane]) -> Bool {
   match @bottleneck {
     :belt => @belt_rate == line.belt_rate
-    :outlets(to) => floods(line, mix, lanes, to, @belt_rate + 1)
+    :outlets(to) => @belt_rate < line.belt_rate
+      and total_rate(line, lanes, to) > 0
+      and floods(line, mix, lanes, to, @belt_rate + 1)
   }
 }
 
 // Returns the fastest belt rate that floods nothing, and what stops it from being faster.
 pub fn pace(line: Line, mix: Mix, lanes: [Lane]) -> Pace {
-  claim result.belt_rate <= line.belt_rate
-  claim not floods(line, mix, lanes, :bins, result.belt_rate)
-  claim every lane in lanes {
-    not floods(line, mix, lanes, :tables(lane.kind), result.belt_rate)
-  }
-
+  claim is_safe(line, mix, lanes, result.belt_rate)
   claim result.is_at_its_limit(line, mix, lanes)
 
   var pace = Pace { belt_rate: line.belt_rate, bottleneck: :belt }

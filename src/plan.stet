@@ -29,11 +29,8 @@ pub data Plan {
 // flows are right.
 pub spec fn Stage.is_sound(self, line: Line, mix: Mix) -> Bool {
   layout.is_workable(line, @lanes)
-    and @pace.belt_rate <= line.belt_rate
-    and not belt.floods(line, mix, @lanes, :bins, @pace.belt_rate)
-    and (every lane in @lanes {
-      not belt.floods(line, mix, @lanes, :tables(lane.kind), @pace.belt_rate)
-    })
+    and belt.is_safe(line, mix, @lanes, @pace.belt_rate)
+    and not belt.is_safe(line, mix, @lanes, @pace.belt_rate + 1)
     and @pace.is_at_its_limit(line, mix, @lanes)
     and @lane_flows.size == @lanes.size
     and (every at in 0..@lanes.size {
