@@ -15,6 +15,20 @@ pub spec fn Order.is_rest_of(self, given: Order, packed: Int) -> Bool {
     and @trays == given.trays - packed
 }
 
+// Whether it still lacks a tray once `passed` of a crop's fruit have gone by while it was being
+// packed, and `fruit_left` more would complete one.
+pub spec fn Order.could_gain_a_tray(
+  self,
+  sampled: Int,
+  total: Int,
+  passed: Int,
+  fruit_left: Int,
+) -> Bool {
+  if total <= 0 { return false }
+  passed * sampled / total / @per_tray
+    < min(@trays, (passed + fruit_left) * sampled / total / @per_tray)
+}
+
 // An order's progress in one crop. Each crop starts its own from nothing, and only whole trays are
 // carried on to the next, which is what keeps two growers' fruit out of one tray.
 pub type Filling {
@@ -72,7 +86,13 @@ pub fn Filling.remainder(self) -> Order {
 
 pub fn Filling.is_full(self) -> Bool { @trays() == @order.trays }
 
+pub spec fn Filling.could_gain_a_tray(self, fruit_left: Int) -> Bool {
+  @order.could_gain_a_tray(@sampled, @sample_size, @passed, fruit_left)
+}
+
 pub fn Filling.can_gain_a_tray(self, fruit_left: Size) -> Bool {
+  claim result == @could_gain_a_tray(fruit_left)
+
   not @is_full() and @fruit_after(fruit_left) / @order.per_tray > @trays()
 }
 

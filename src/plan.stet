@@ -95,6 +95,12 @@ pub spec fn CropPlan.follows(self, earlier: [CropPlan], given: [Order]) -> Bool 
   }
 }
 
+// Whether an order that could get a tray from the rest of the crop only waits for those above it.
+pub spec fn CropPlan.passes_over_no_order(self, line: Line) -> Bool {
+  spans = @stages.map(stage => stage.span)
+  schedule.pass_over_no_order(spans, line, @crop, @fillings.map(filling => filling.order))
+}
+
 // The crops are run in the order given, and the orders that are listed first are served first.
 pub fn plan_day(line: Line, crops: [Crop], orders: [Order]) -> Plan {
   claim result.crops.map(planned => planned.crop) == crops
@@ -115,6 +121,7 @@ pub fn plan_day(line: Line, crops: [Crop], orders: [Order]) -> Plan {
   }
 
   claim every planned in result.crops { schedule.fit_in(planned.fillings, planned.crop) }
+  claim every planned in result.crops { planned.passes_over_no_order(line) }
 
   // No order gets more trays than it asked for, and what it's said to lack is the rest.
   claim result.still_open.size == orders.size
@@ -139,6 +146,7 @@ pub fn plan_day(line: Line, crops: [Crop], orders: [Order]) -> Plan {
     }
 
     invariant every planned in plans { planned.runs_the_crop() and planned.earns_its_trays(orders) }
+    invariant every planned in plans { planned.passes_over_no_order(line) }
     invariant still_open.size == orders.size
     invariant every at in 0..orders.size {
       still_open[at].is_rest_of(orders[at], trays_for(plans, at))
@@ -169,6 +177,7 @@ fn plan_crop(line: Line, crop: Crop, orders: [Order], edit lanes: List<Lane>) ->
   claim every stage in result.stages { stage.is_sound(line, result.crop.mix) }
   claim every stage in result.stages { stage.carries_the_belt() and stage.packs_for(orders) }
   claim result.runs_the_crop() and result.earns_its_trays(orders)
+  claim result.passes_over_no_order(line)
 
   scheduled = schedule.schedule(line, crop, orders)
   var stages = List<Stage>()
@@ -192,6 +201,8 @@ fn plan_crop(line: Line, crop: Crop, orders: [Order], edit lanes: List<Lane>) ->
     stages.sum(stage => stage.span.fruit_for(at)) == scheduled.fillings[at].passed
   }
 
+  prove stages.map(stage => stage.span) == scheduled.spans
+  prove scheduled.fillings.map(filling => filling.order) == orders
   CropPlan { crop, stages, fillings: scheduled.fillings }
 }
 

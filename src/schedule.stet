@@ -46,6 +46,45 @@ pub spec fn Span.fruit_for(self, order: Int) -> Int {
   if any at in @serving { at == order } { @fruit } else { 0 }
 }
 
+pub spec fn pass_over_no_order(spans: [Span], line: Line, crop: Crop, orders: [Order]) -> Bool {
+  every done, span in spans { span.passes_over_none(spans[..done], line, crop, orders) }
+}
+
+// Whether each order that could gain a tray after the `earlier` spans is served, or has to wait.
+spec fn Span.passes_over_none(
+  self,
+  earlier: [Span],
+  line: Line,
+  crop: Crop,
+  orders: [Order],
+) -> Bool {
+  fruit_left = crop.fruit - earlier.sum(span => span.fruit)
+  every at, order in orders {
+    passed = fruit_while_serving(earlier, at)
+    if order.could_gain_a_tray(crop.mix.count(order.kind), crop.mix.total, passed, fruit_left) {
+      has_had_its_turn(at, @serving, line, orders)
+    }
+  }
+}
+
+// Whether the order is served, or those above it take its kind's fruit, or leave it no table.
+spec fn has_had_its_turn(order: Int, serving: [Size], line: Line, orders: [Order]) -> Bool {
+  if not 0 <= order < orders.size { return false }
+  kind = orders[order].kind
+  is_served_by(order, kind, serving, orders) or any kinds: List<Kind> {
+    is_unseated(line, kinds)
+      and every other in kinds { other == kind or is_served_by(order, other, serving, orders) }
+  }
+}
+
+spec fn is_unseated(line: Line, kinds: List<Kind>) -> Bool {
+  kinds.all_distinct(kind => kind) and seating.home_tables(line, kinds, []) is none
+}
+
+spec fn is_served_by(order: Int, kind: Kind, serving: [Size], orders: [Order]) -> Bool {
+  any at in serving { at <= order and at < orders.size and orders[at].kind == kind }
+}
+
 pub fn schedule(line: Line, crop: Crop, orders: [Order]) -> Schedule {
   claim result.spans.sum(span => span.fruit) == crop.fruit
   claim every span in result.spans { span.fruit > 0 and span.has_one_order_per_kind(orders) }
@@ -54,6 +93,7 @@ pub fn schedule(line: Line, crop: Crop, orders: [Order]) -> Schedule {
     result.fillings[at].passed == fruit_while_serving(result.spans, at)
   }
 
+  claim pass_over_no_order(result.spans, line, crop, orders)
   claim fit_in(result.fillings, crop) by {
     prove every kind: Kind { fit_for(result.fillings, crop, kind) } by {
       trays_fit(result.fillings, crop, kind)
@@ -68,6 +108,7 @@ pub fn schedule(line: Line, crop: Crop, orders: [Order]) -> Schedule {
     invariant every kind: Kind { passed_for(fillings, kind) + fruit_left <= crop.fruit }
     invariant every span in spans { span.fruit > 0 and span.has_one_order_per_kind(orders) }
     invariant every at in 0..orders.size { fillings[at].passed == fruit_while_serving(spans, at) }
+    invariant pass_over_no_order(spans, line, crop, orders)
     decreases fruit_left
 
     span = run_span(line, edit fillings, fruit_left)
@@ -90,6 +131,12 @@ fn run_span(line: Line, edit fillings: List<Filling>, fruit_left: Size) -> Span 
 
   claim every kind: Kind {
     passed_for(fillings, kind) <= passed_for(old fillings, kind) + result.fruit
+  }
+
+  claim every at, filling in old fillings {
+    if filling.could_gain_a_tray(fruit_left) {
+      has_had_its_turn(at, result.serving, line, (old fillings).map(each_one => each_one.order))
+    }
   }
 
   serving = orders_to_serve(line, fillings, fruit_left)
@@ -135,8 +182,19 @@ fn orders_to_serve(line: Line, fillings: [Filling], fruit_left: Size) -> List<Si
     }
   }
 
+  spec orders = fillings.map(filling => filling.order)
+  claim every i in 0..fillings.size {
+    if fillings[i].could_gain_a_tray(fruit_left) { has_had_its_turn(i, result, line, orders) }
+  }
+
   var serving = List<Size>(), kinds = List<Kind>()
   for at, filling in fillings {
+    invariant kinds.all_distinct(kind => kind)
+    invariant every other in kinds { is_served_by(at, other, serving, orders) }
+    invariant every i in 0..at {
+      if fillings[i].could_gain_a_tray(fruit_left) { has_had_its_turn(i, serving, line, orders) }
+    }
+
     invariant every served in serving { kinds.has(fillings[served].order.kind) }
 
     kind = filling.order.kind
