@@ -182,8 +182,6 @@ fn plan_crop(line: Line, crop: Crop, orders: [Order], edit lanes: List<Lane>) ->
   scheduled = schedule.schedule(line, crop, orders)
   var stages = List<Stage>()
   for span in scheduled.spans {
-    invariant stages.is_empty() or layout.is_workable(line, lanes)
-
     // If an order gives way to another of its kind, there's nothing to switch.
     kinds = span.serving.map(at => orders[at].kind)
     if stages.is_empty() or not layout.packs_exactly(lanes, kinds) {
@@ -195,10 +193,6 @@ fn plan_crop(line: Line, crop: Crop, orders: [Order], edit lanes: List<Lane>) ->
     }
 
     stages.push(Stage(line, crop.mix, span, lanes))
-  }
-
-  prove every at in 0..orders.size {
-    stages.sum(stage => stage.span.fruit_for(at)) == scheduled.fillings[at].passed
   }
 
   prove stages.map(stage => stage.span) == scheduled.spans

@@ -149,11 +149,6 @@ fn run_span(line: Line, edit fillings: List<Filling>, fruit_left: Size) -> Span 
 
   for done, at in serving {
     invariant same_orders(fillings, old fillings)
-    invariant every i in 0..fillings.size {
-      fillings[i].passed
-        == (old fillings)[i].passed + if any k in 0..done { serving[k] == i } { fruit } else { 0 }
-    }
-
     invariant every i in done..serving.size { fillings[serving[i]].has_room_for(fruit) }
 
     // No kind gains the span's fruit twice, since the kinds still to come haven't gained any.

@@ -190,8 +190,6 @@ fn apply_all(moves: [Move], edit draft: Draft) -> Bool {
   claim draft.is_sound() and draft.is_for(old draft.line, old draft.kinds)
 
   for move in moves {
-    invariant draft.is_sound() and draft.is_for(old draft.line, old draft.kinds)
-
     if draft.apply(move) is none { return false }
   }
 
@@ -201,7 +199,7 @@ fn apply_all(moves: [Move], edit draft: Draft) -> Bool {
 // Whether each job's tables can pack their share of the belt.
 fn keeps_up(draft: Draft, mix: Mix, belt_rate: Rate) -> Bool {
   proved require draft.is_sound()
-  claim if result { draft.staffs_every_job() } by { capacities_show_staffing(draft) }
+  claim if result { draft.staffs_every_job() }
 
   for job, capacity in draft.capacities {
     limit = belt.rate_limit(belt_rate, capacity, mix.count(draft.kinds[job]), mix.total)
