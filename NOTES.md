@@ -1,7 +1,8 @@
 # Notes
 
 ## Open questions
-None.
+- **Should an order give up its table after its last whole tray from a crop?** Today tables only switch when an order fills or the crop changes, so it keeps the table for fruit that ends up loose, even if another order is waiting. Take one table and 7,000 fruit, 1% of size 36 and the rest of size 30. An order for five trays of 36 gets its only tray halfway through, and the order below it for size 30 gets none. One more switch would give that one 112 trays, at a slower belt rate.
+- **Should the next order of a kind inherit the part of a fruit that's left when one fills?** Today it starts from nothing, which errs low by less than one fruit each time, and now and then costs a tray. If 4 in 5 of 75 fruit are of size 30, one order for two trays is filled, but of two orders for a tray each, the second is short.
 
 ## Rules that must always hold
 1. No table or bin is sent fruit faster than it can take it, and the belt never runs above its top rate.
@@ -19,13 +20,13 @@ None.
 - If there are more ordered kinds than tables or packers, orders are served as they're listed. The fruit of those that wait goes to the bins, and isn't run again.
 - No margin is added for a sample that's off. A table may be planned at exactly its rate, so a manager who wants a margin gives lower rates.
 - A crop's number of fruit is its weight over its sample's mean weight, rounded down. A kind that isn't in the sample is expected to have no fruit, and goes to the bins.
-- A kind's fruit goes to one order at a time. An order gets no table if the rest of the crop can't give it another whole tray.
+- A kind's fruit goes to one order at a time. When a stage starts, an order gets no table if the rest of the crop can't give it another whole tray.
 - A kind's tables share its fruit in proportion to their rates, and so do the bins. An outlet that gets no fruit shows a flow of 0, and one that gets any shows at least 1. The printed flows may add up to more than the belt rate.
 - Part trays of one kind and one crop are taken to be combined across tables. What's left is reported as loose fruit, and isn't carried to the next crop.
 - A stage's or a crop's time is the exact one, rounded once: to the nearest minute, or up to whole seconds if it's under a minute. So the stages' printed times may not add up to the crop's.
 - Switches and changes of grower take no time in the plan.
-- A table is switched or a packer moved only if that's needed, or speeds up the belt: changing everything has to gain about 5%, and each change its share of that. Packers who wouldn't speed it up may be left spare.
-- A crop's bottleneck is that of its slowest stage. If the belt's top rate ties with an outlet, the belt is named.
+- A table is switched or a packer moved only if that's needed, or speeds up the belt: changing everything has to gain about 5%, and each change its share of that. Packers who wouldn't speed it up by that share may be left spare, even in the day's first stage.
+- A crop's bottleneck is that of its slowest stage. If the belt's top rate ties with an outlet, the belt is named. Of outlets that tie, only one group is named: the bins, or else the kind whose table is listed first.
 - An order that can't be filled is reported as short, and isn't an error.
 - The same files always give the same plan.
 - Names have to match exactly, apart from spaces around a CSV cell. A grower has one row in crops.csv, so two crops from one grower need two names.

@@ -37,7 +37,7 @@ Copy example/ and edit its five files. Every rate is in whole fruit a minute.
 - A table has a top `rate`, and `places` for packers. It packs as fast as its packers add up to, within that rate. If it lists `sizes` or `grades`, it can pack only those.
 - A bin has a `rate`. It takes any mix of fruit, and needs no packer.
 
-It exits with 1 for a mistake in a file, 2 for a wrong argument or a file that can't be read, and 3 if the plan couldn't be written. It only reads that folder. A day of 20 crops and 100 orders, on 40 tables with 60 packers, takes about 5 seconds.
+It exits with 1 for a mistake in a file, 2 for a wrong argument or a file that can't be read, 3 if the plan couldn't be written, and 141 if a pipe closed early. It only reads that folder, and follows no link out of it. The files have to be UTF-8. A day of 20 crops and 100 orders, on 40 tables with 60 packers, takes about 5 seconds.
 
 ## What's proved, and what isn't
 Flows and trays are estimates, so all of this takes each crop to be like its sample throughout.
@@ -46,20 +46,22 @@ Flows and trays are estimates, so all of this takes each crop to be like its sam
 - In every stage, no kind's tables get more fruit than they and their packers can pack, the bins get no more than they can take, and no outlet's planned flow is above its rate. The belt is never above its top rate.
 - The outlets carry the whole belt. The bins are planned for all of the fruit that no table is packing, and a stage's flows add up to at least its belt rate.
 - Each outlet's planned flow is the smallest whole number that isn't below its exact flow: the belt rate, times its group's share of the sample, times its own rate over the group's total rate. A group is the tables that are packing one kind, or all of the bins.
-- A table's rate is exactly the lower of its top rate and its packers' total. For a stage's lanes, the belt rate is the fastest whole one that's safe, and one more would break the limit that's named as the bottleneck.
+- A table's rate is exactly the lower of its top rate and its packers' total. For a stage's lanes, the belt rate is the fastest whole one that's safe. One more would break the limit that's named as the bottleneck, which is the belt, the bins or tables that are in use.
 - A table packs one kind at a time, and only one that it can. It has no more packers than places, nobody is at two tables, and every table and packer is the line's own.
 - Every kind of fruit, sampled or not, goes to tables or bins that can take some.
 - Every weight falls in exactly one size band, and each sampled fruit is counted once, under that size and its own grade. A crop's number of fruit is its weight over the sample's mean weight, rounded down.
 - A crop's stages add up to its fruit. In each, every order that's being served has a table packing its kind, and every table in use packs for exactly one such order.
+- When a stage starts, an order that could get another tray from the rest of the crop only waits for those above it: one of them is taking its kind, or no seating was found for its kind along with theirs.
 - An order's trays from a crop are just the whole ones that its kind's fruit makes in the stages that serve it. It keeps its kind and its size's tray count all day, never gets more than it asked for, and is short by exactly the rest.
 - A crop's trays of each kind can all be filled from that grower's own fruit, so none needs another's.
 
-The proofs start from the line, samples and orders as they were read, and end at the plan before it's printed. They don't say that an order is ever served, or that a plan is always made.
+The proofs start from the line, samples and orders as they were read, and end at the plan before it's printed. They don't say that a seating is found whenever there is one, or that a plan is always made.
 
 **Checked on every run:** that the library which first matches kinds to tables gives each kind a different one. The proof that a served order has a table rests on that. If it didn't, or an index or a number were out of range, the program would stop with no plan.
 
 **Only tested:**
 - Reading the files, which includes giving each crop its own grower's sample.
-- Which orders are served when, and that tables are found for a set of kinds whenever that can be done.
+- That a set of kinds is seated, each with a table and a packer, whenever that can be done, and that no table is given to an order that can't get a tray.
 - The printed text and times. test/large.py works these out again from the files, for a large line and a cramped one: the flows, belt rates, orders served, trays, times, switches and moves.
+- That leaving out any one switch or move, or all of a stage's, would slow the belt.
 - How good the layout is, and how few people it moves. The search can miss the best one. In the tests it's within 1% of an exhaustive search on small lines, and uses at least 97% of the packers' speed on large ones.
