@@ -1,8 +1,7 @@
 # Notes
 
 ## Open questions
-- **Should an order give up its table after its last whole tray from a crop?** Today tables only switch when an order fills or the crop changes, so it keeps the table for fruit that ends up loose, even if another order is waiting. Take one table and 7,000 fruit, 1% of size 36 and the rest of size 30. An order for five trays of 36 gets its only tray halfway through, and the order below it for size 30 gets none. One more switch would give that one 112 trays, at a slower belt rate.
-- **Should the next order of a kind inherit the part of a fruit that's left when one fills?** Today it starts from nothing, which errs low by less than one fruit each time, and now and then costs a tray. If 4 in 5 of 75 fruit are of size 30, one order for two trays is filled, but of two orders for a tray each, the second is short.
+None.
 
 ## Rules that must always hold
 1. No table or bin is sent fruit faster than it can take it, and the belt never runs above its top rate.
@@ -13,14 +12,18 @@
 6. Different growers' fruit is never mixed in a tray.
 7. Every printed flow is that outlet's exact flow rounded up, and is never above its rate.
 8. An order's trays come only from stages in which a table packs its kind for it, and a crop's stages add up to its fruit.
+9. With a margin, no outlet floods so long as its group's true share is at most its high share. Flow is never above Peak, nor Peak above Rate.
+10. A margin never changes the trays packed, and At risk is between 0 and Packed.
 
 ## Other rules that a user would notice
 - Fruit that no open order wants goes to the bins. Nothing is packed for stock, and rejects aren't kept apart from surplus fruit. A line has to have a bin.
 - Orders come before speed. An ordered kind gets a table if one can be found, even if that slows the belt, and none of it spills to the bins while it has one.
 - If there are more ordered kinds than tables or packers, orders are served as they're listed. The fruit of those that wait goes to the bins, and isn't run again.
-- No margin is added for a sample that's off. A table may be planned at exactly its rate, so a manager who wants a margin gives lower rates.
+- Without `--margin`, nothing is allowed for a sample that's off, and a table may be planned at exactly its rate. With it, the belt rate, the bottleneck and whether a switch or move is worthwhile all go by the high shares.
 - A crop's number of fruit is its weight over its sample's mean weight, rounded down. A kind that isn't in the sample is expected to have no fruit, and goes to the bins.
 - A kind's fruit goes to one order at a time. When a stage starts, an order gets no table if the rest of the crop can't give it another whole tray.
+- Tables only switch when an order fills or the crop changes, so an order keeps its table after its last whole tray from a crop, even if another is waiting.
+- The next order of a kind starts from nothing, and doesn't inherit the part of a fruit that's left when one fills.
 - A kind's tables share its fruit in proportion to their rates, and so do the bins. An outlet that gets no fruit shows a flow of 0, and one that gets any shows at least 1. The printed flows may add up to more than the belt rate.
 - Part trays of one kind and one crop are taken to be combined across tables. What's left is reported as loose fruit, and isn't carried to the next crop.
 - A stage's or a crop's time is the exact one, rounded once: to the nearest minute, or up to whole seconds if it's under a minute. So the stages' printed times may not add up to the crop's.
