@@ -2,6 +2,7 @@
 import ./crop { Kind, Mix }
 import ./layout { Destination, Lane, capacity, destination, total_rate }
 import ./line { Line, Rate }
+import ./margin { Margin, first_far_above, peak_share }
 
 pub type Bottleneck = belt | outlets(Destination)
 
@@ -35,42 +36,79 @@ pub fn sampled(mix: Mix, lanes: [Lane], to: Destination) -> Int {
   }
 }
 
+// A destination is allowed this many of every `out_of` fruit. That's its high share if there's a
+// margin, and otherwise its sampled share.
+spec fn allowed(mix: Mix, lanes: [Lane], to: Destination, margin: Margin?) -> Int {
+  count = share(mix, lanes, to)
+  if margin is some(given) { first_far_above(given, count, mix.total) } else { count }
+}
+
+spec fn out_of(mix: Mix, margin: Margin?) -> Int {
+  if margin is none { mix.total } else { 1000 }
+}
+
 // Whether a destination's share of the belt is more than its outlets can take.
-pub spec fn floods(line: Line, mix: Mix, lanes: [Lane], to: Destination, belt_rate: Int) -> Bool {
-  belt_rate * share(mix, lanes, to) > total_rate(line, lanes, to) * mix.total
+pub spec fn floods(
+  line: Line,
+  mix: Mix,
+  lanes: [Lane],
+  to: Destination,
+  belt_rate: Int,
+  margin: Margin?,
+) -> Bool {
+  belt_rate * allowed(mix, lanes, to, margin) > total_rate(line, lanes, to) * out_of(mix, margin)
 }
 
 // Whether the belt can run at this rate, and floods neither the bins nor a table that's in use.
-pub spec fn is_safe(line: Line, mix: Mix, lanes: [Lane], belt_rate: Int) -> Bool {
+pub spec fn is_safe(line: Line, mix: Mix, lanes: [Lane], belt_rate: Int, margin: Margin?) -> Bool {
   belt_rate <= line.belt_rate
-    and not floods(line, mix, lanes, :bins, belt_rate)
-    and every lane in lanes { not floods(line, mix, lanes, :tables(lane.kind), belt_rate) }
+    and not floods(line, mix, lanes, :bins, belt_rate, margin)
+    and every lane in lanes {
+      not floods(line, mix, lanes, :tables(lane.kind), belt_rate, margin)
+    }
 }
 
 // Whether one more fruit a minute would be too much for the bottleneck. The belt wins a tie. A kind
 // with no table can't be the bottleneck, though it would flood at any rate.
-pub spec fn Pace.is_at_its_limit(self, line: Line, mix: Mix, lanes: [Lane]) -> Bool {
+pub spec fn Pace.is_at_its_limit(
+  self,
+  line: Line,
+  mix: Mix,
+  lanes: [Lane],
+  margin: Margin?,
+) -> Bool {
   match @bottleneck {
     :belt => @belt_rate == line.belt_rate
     :outlets(to) => @belt_rate < line.belt_rate
       and total_rate(line, lanes, to) > 0
-      and floods(line, mix, lanes, to, @belt_rate + 1)
+      and floods(line, mix, lanes, to, @belt_rate + 1, margin)
   }
 }
 
 // Returns the fastest belt rate that floods nothing, and what stops it from being faster.
-pub fn pace(line: Line, mix: Mix, lanes: [Lane]) -> Pace {
-  claim is_safe(line, mix, lanes, result.belt_rate)
-  claim result.is_at_its_limit(line, mix, lanes)
+pub fn pace(line: Line, mix: Mix, lanes: [Lane], margin: Margin? = none) -> Pace {
+  claim is_safe(line, mix, lanes, result.belt_rate, margin)
+  claim result.is_at_its_limit(line, mix, lanes, margin)
 
   var pace = Pace { belt_rate: line.belt_rate, bottleneck: :belt }
-  pace = pace.slowed_for(line, mix, lanes, :bins)
-  for lane in lanes { pace = pace.slowed_for(line, mix, lanes, :tables(lane.kind)) }
+  pace = pace.slowed_for(line, mix, lanes, :bins, margin)
+  for lane in lanes {
+    pace = pace.slowed_for(line, mix, lanes, :tables(lane.kind), margin)
+  }
+
   pace
 }
 
-fn Pace.slowed_for(self, line: Line, mix: Mix, lanes: [Lane], to: Destination) -> Pace {
-  limit = rate_limit(@belt_rate, capacity(line, lanes, to), sampled(mix, lanes, to), mix.total)
+fn Pace.slowed_for(
+  self,
+  line: Line,
+  mix: Mix,
+  lanes: [Lane],
+  to: Destination,
+  margin: Margin?,
+) -> Pace {
+  peak = peak_share(margin, sampled(mix, lanes, to), mix.total)
+  limit = rate_limit(@belt_rate, capacity(line, lanes, to), peak.count, peak.total)
   if limit < @belt_rate { Pace { belt_rate: limit, bottleneck: :outlets(to) } } else { self }
 }
 
@@ -95,13 +133,14 @@ pub spec fn is_flow_rounded_up(
   to: Destination,
   belt_rate: Int,
   rate: Int,
+  margin: Margin?,
 ) -> Bool {
-  numerator = belt_rate * share(mix, lanes, to) * rate
-  denominator = mix.total * total_rate(line, lanes, to)
+  numerator = belt_rate * allowed(mix, lanes, to, margin) * rate
+  denominator = out_of(mix, margin) * total_rate(line, lanes, to)
   (shown - 1) * denominator < numerator <= shown * denominator
 }
 
-// The fruit a minute, rounded up, for one of a destination's outlets.
+// The fruit a minute, rounded up, for one of a destination's outlets. With a margin, it's the peak.
 pub fn flow(
   line: Line,
   mix: Mix,
@@ -109,13 +148,15 @@ pub fn flow(
   to: Destination,
   belt_rate: Rate,
   rate: Rate,
+  margin: Margin? = none,
 ) -> Int {
   require capacity(line, lanes, to) > 0
-  claim if not floods(line, mix, lanes, to, belt_rate) { result <= rate }
-  claim is_flow_rounded_up(result, line, mix, lanes, to, belt_rate, rate)
+  claim if not floods(line, mix, lanes, to, belt_rate, margin) { result <= rate }
+  claim is_flow_rounded_up(result, line, mix, lanes, to, belt_rate, rate, margin)
 
-  numerator = i128(belt_rate) * sampled(mix, lanes, to) * rate
-  denominator = i128(mix.total) * capacity(line, lanes, to)
+  group = peak_share(margin, sampled(mix, lanes, to), mix.total)
+  numerator = i128(belt_rate) * group.count * rate
+  denominator = i128(group.total) * capacity(line, lanes, to)
   Int(numerator.div_round(denominator, :ceiling) else panic("the denominator is positive"))
 }
 

@@ -4,6 +4,9 @@
 pub type Margin = Decimal(2) where 0 < it <= 5  // in standard errors
 pub type Thousandths = Int where 0 <= it <= 1000
 
+// A group has `count` of every `total` fruit.
+pub data Share { count: Size, total: Size } where count <= total, total > 0
+
 // Whether n × (p − s)² ≥ Z² × p × (1 − p), where s is `count` of n, with the fractions multiplied
 // out. p is in thousandths, and Z in hundredths.
 spec fn is_far_enough(p: Int, z: Int, count: Int, n: Int) -> Bool {
@@ -21,6 +24,12 @@ pub spec fn last_far_below(margin: Margin, count: Int, total: Int) -> Int {
   range_list(0, 1001).find_last_where(p => {
     p * total < 1000 * count and is_far_enough(p, margin.units, count, total)
   }) else 0
+}
+
+// The share of the belt that a group's outlets have to be able to take.
+pub fn peak_share(margin: Margin?, count: Size, total: Size) -> Share {
+  given = margin else return Share { count, total }
+  Share { count: high_share(given, count, total), total: 1000 }
 }
 
 // The most of a crop that's allowed for, if `count` of its `total` sampled fruit are in a group.

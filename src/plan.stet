@@ -29,9 +29,9 @@ pub data Plan {
 // flows are right.
 pub spec fn Stage.is_sound(self, line: Line, mix: Mix) -> Bool {
   layout.is_workable(line, @lanes)
-    and belt.is_safe(line, mix, @lanes, @pace.belt_rate)
-    and not belt.is_safe(line, mix, @lanes, @pace.belt_rate + 1)
-    and @pace.is_at_its_limit(line, mix, @lanes)
+    and belt.is_safe(line, mix, @lanes, @pace.belt_rate, none)
+    and not belt.is_safe(line, mix, @lanes, @pace.belt_rate + 1, none)
+    and @pace.is_at_its_limit(line, mix, @lanes, none)
     and @lane_flows.size == @lanes.size
     and (every at in 0..@lanes.size {
       @is_right_flow(@lane_flows[at], line, mix, :tables(@lanes[at].kind), @lanes[at].rate)
@@ -51,7 +51,7 @@ spec fn Stage.is_right_flow(
   to: Destination,
   rate: Int,
 ) -> Bool {
-  flow <= rate and belt.is_flow_rounded_up(flow, line, mix, @lanes, to, @pace.belt_rate, rate)
+  flow <= rate and belt.is_flow_rounded_up(flow, line, mix, @lanes, to, @pace.belt_rate, rate, none)
 }
 
 // Whether every fruit on the belt is taken off at some outlet, however the outlets share it.
