@@ -7,6 +7,8 @@ pub type Thousandths = Int where 0 <= it <= 1000
 // A group has `count` of every `total` fruit.
 pub data Share { count: Size, total: Size } where count <= total, total > 0
 
+pub fn Share.fraction(self) -> F64 { F64(@count) / F64(@total) }
+
 // Whether n × (p − s)² ≥ Z² × p × (1 − p), where s is `count` of n, with the fractions multiplied
 // out. p is in thousandths, and Z in hundredths.
 spec fn is_far_enough(p: Int, z: Int, count: Int, n: Int) -> Bool {

@@ -7,6 +7,7 @@ import ./crop { Kind, Mix }
 import ./draft { Draft, Move, capacities_show_staffing }
 import ./layout { Lane }
 import ./line { Line, Rate }
+import ./margin { Margin, Share, peak_share }
 import ./seating
 
 // Switching every table and moving every packer is only worth it for this share of the belt rate.
@@ -26,14 +27,20 @@ const sharpness = 32  // The higher it is, the closer a smooth score is to the e
 
 // Returns lanes that pack each of the kinds, which have to fit on the line together. The same
 // input always gives the same lanes.
-pub fn best_lanes(line: Line, mix: Mix, kinds: [Kind], previous: [Lane]) -> List<Lane> {
+pub fn best_lanes(
+  line: Line,
+  mix: Mix,
+  kinds: [Kind],
+  previous: [Lane],
+  margin: Margin? = none,
+) -> List<Lane> {
   claim layout.is_workable(line, result) and layout.packs_exactly(result, kinds)
 
   if kinds.is_empty() { return [] }
 
   homes = seating.home_tables(line, kinds, previous) else panic("the kinds fit on the line")
   start = Draft(line, kinds, homes, previous)
-  goal = Goal(line, mix, kinds, start.lanes())
+  goal = Goal(line, mix, kinds, start.lanes(), margin)
   var best = start, rng = random.new(0)
   refine(line, goal, edit best, edit rng)
 
@@ -46,7 +53,7 @@ pub fn best_lanes(line: Line, mix: Mix, kinds: [Kind], previous: [Lane]) -> List
   }
 
   refine(line, goal, edit best, edit rng)
-  take_back_needless_changes(mix, edit best)
+  take_back_needless_changes(mix, margin, edit best)
   best.lanes()
 }
 
@@ -56,16 +63,16 @@ spec fn is_usable(draft: Draft) -> Bool { draft.is_sound() and draft.staffs_ever
 // What a draft is judged by. A load is the minutes that each fruit on the belt costs, so the
 // largest load sets the belt rate.
 type Goal {
-  shares: List<F64>,  // each job's share of the fruit
+  shares: List<F64>,  // each job's share of the fruit, with any margin
   least_load: F64,    // that of the belt or the bins, which no layout can improve on
   change_cost: F64,
 }
 
-fn Goal.new(line: Line, mix: Mix, kinds: [Kind], lanes: [Lane]) -> Goal {
-  bin_share = F64(belt.sampled(mix, lanes, :bins)) / F64(mix.total)
+fn Goal.new(line: Line, mix: Mix, kinds: [Kind], lanes: [Lane], margin: Margin?) -> Goal {
+  bin_share = peak_share(margin, belt.sampled(mix, lanes, :bins), mix.total).fraction()
   bin_load = bin_share / F64(layout.capacity(line, lanes, :bins))
   Goal {
-    shares: kinds.map(kind => F64(mix.count(kind)) / F64(mix.total)),
+    shares: kinds.map(kind => peak_share(margin, mix.count(kind), mix.total).fraction()),
     least_load: max(1.0 / F64(line.belt_rate), bin_load),
     change_cost: cost_of_changing_everything / F64(line.tables.size + line.packers.size),
   }
@@ -160,22 +167,23 @@ fn random_move(line: Line, jobs: Size, edit rng: random.Rng) -> Move {
 
 // Annealing can leave changes that gain nothing. Its smooth score favors room to spare, it doesn't
 // round the belt rate, and closing a table only pays once the last of its crew has left.
-fn take_back_needless_changes(mix: Mix, edit draft: Draft) {
+fn take_back_needless_changes(mix: Mix, margin: Margin?, edit draft: Draft) {
   proved require is_usable(draft)
   claim is_usable(draft) and draft.is_for(old draft.line, old draft.kinds)
 
-  belt_rate = belt.pace(draft.line, mix, draft.lanes()).belt_rate
-  while take_back_a_change(mix, belt_rate, edit draft) {}
+  belt_rate = belt.pace(draft.line, mix, draft.lanes(), margin).belt_rate
+  shares = draft.kinds.map(kind => peak_share(margin, mix.count(kind), mix.total))
+  while take_back_a_change(shares, belt_rate, edit draft) {}
 }
 
 // Returns false if every way back would take the belt below this rate.
-fn take_back_a_change(mix: Mix, belt_rate: Rate, edit draft: Draft) -> Bool {
+fn take_back_a_change(shares: [Share], belt_rate: Rate, edit draft: Draft) -> Bool {
   proved require is_usable(draft)
   claim is_usable(draft) and draft.is_for(old draft.line, old draft.kinds)
 
   for moves in draft.ways_back() {
     var simpler = copy draft
-    if apply_all(moves, edit simpler) and keeps_up(simpler, mix, belt_rate) {
+    if apply_all(moves, edit simpler) and keeps_up(simpler, shares, belt_rate) {
       draft = simpler
       return true
     }
@@ -197,12 +205,12 @@ fn apply_all(moves: [Move], edit draft: Draft) -> Bool {
 }
 
 // Whether each job's tables can pack their share of the belt.
-fn keeps_up(draft: Draft, mix: Mix, belt_rate: Rate) -> Bool {
+fn keeps_up(draft: Draft, shares: [Share], belt_rate: Rate) -> Bool {
   proved require draft.is_sound()
   claim if result { draft.staffs_every_job() }
 
   for job, capacity in draft.capacities {
-    limit = belt.rate_limit(belt_rate, capacity, mix.count(draft.kinds[job]), mix.total)
+    limit = belt.rate_limit(belt_rate, capacity, shares[job].count, shares[job].total)
     if capacity == 0 or limit < belt_rate { return false }
   }
 

@@ -1,5 +1,6 @@
 import ./fixtures { kind }
 import ./line { Table }
+import ./margin { high_share }
 
 fn alike_tables(count: Size, places: Int = 1) -> List<Table> {
   List.filled_by(count, at => Table { name: "T{at}", rate: 200, places })
@@ -17,6 +18,20 @@ test "a common size gets more tables" {
   expect belt.pace(line, mix, lanes).belt_rate == 300
 }
 
+test "with a margin, a rare kind gets a table that it wouldn't need without one" {
+  tables = [
+    Table { name: "T0", rate: 200, places: 2, sizes: ["A"] },
+    Table { name: "T1", rate: 30, places: 1 },
+    Table { name: "T2", rate: 16, places: 1, sizes: ["B"] },
+  ]
+  line = fixtures.line(tables, [100, 100, 30, 16])
+  mix = fixtures.mix([35, 2, 13])
+  plain = best_lanes(line, mix, first_kinds(2), [])
+  roomy = best_lanes(line, mix, first_kinds(2), [], margin: 2.5)
+  expect belt.pace(line, mix, plain, margin: 2.5).belt_rate == 91
+  expect belt.pace(line, mix, roomy, margin: 2.5).belt_rate == 240
+}
+
 test "packers who wouldn't speed up the belt are left spare" {
   line = fixtures.line(alike_tables(6), List.filled(6, 50), belt_rate: 200)
   expect best_lanes(line, fixtures.mix([1, 1]), first_kinds(2), []).size == 4
@@ -32,10 +47,18 @@ test "when a kind is finished its table switches, and nobody else is moved" {
   expect best_lanes(line, mix, first_kinds(2), previous) == expected
 }
 
+// The numerator and denominator of the share that a kind's tables have to keep up with.
+fn needed_share(count: Size, total: Size, margin: Margin?) -> (Int, Int) {
+  if margin is some(given) { (high_share(given, count, total), 1000) } else { (count, total) }
+}
+
+const margins: List<Margin?> = [none, 2.5]
+
 // The best belt rate, by trying each kind at each table with each packer at each table. It's 0 if
 // the kinds can't all be packed.
-fn exhaustive_rate(line: Line, counts: [Int]) -> Int {
+fn exhaustive_rate(line: Line, counts: [Int], margin: Margin?) -> Int {
   tables = line.tables.size
+  shares = counts.map(count => needed_share(count, counts.sum(), margin))
   var best = 0
   for posts in 0..(tables + 1).pow(line.packers.size) {
     var crews = List.filled(tables + 1, 0), rates = List.filled(tables + 1, 0)
@@ -57,7 +80,8 @@ fn exhaustive_rate(line: Line, counts: [Int]) -> Int {
       }
 
       var rate: Int = line.belt_rate
-      for job, count in counts { rate = min(rate, capacities[job] * counts.sum() / count) }
+      for job, (count, total) in shares { rate = min(rate, capacities[job] * total / count) }
+
       best = max(best, rate)
     }
   }
@@ -79,9 +103,10 @@ fn random_line(edit rng: random.Rng, tables: Size, packers: Size) -> Line {
   )
 }
 
-fn found_rate(line: Line, counts: [Int]) -> Int {
+fn found_rate(line: Line, counts: [Int], margin: Margin? = none) -> Int {
   mix = fixtures.mix(counts)
-  belt.pace(line, mix, best_lanes(line, mix, first_kinds(counts.size), [])).belt_rate
+  lanes = best_lanes(line, mix, first_kinds(counts.size), [], margin)
+  belt.pace(line, mix, lanes, margin).belt_rate
 }
 
 test "on small lines, the belt rate is within 1% of the best there is" {
@@ -89,11 +114,12 @@ test "on small lines, the belt rate is within 1% of the best there is" {
   var rng = random.new(each(0..60))
   line = random_line(edit rng, 4, 5)
   counts = List.filled_by(2 + rng.below(3), _ => rng.between(1, 50))
-  best = exhaustive_rate(line, counts)
+  margin = each(margins)
+  best = exhaustive_rate(line, counts, margin)
   if best == 0 {
     expect seating.home_tables(line, first_kinds(counts.size), []) is none
   } else {
-    expect best * 99 <= found_rate(line, counts) * 100 <= best * 100
+    expect best * 99 <= found_rate(line, counts, margin) * 100 <= best * 100
   }
 }
 
@@ -113,6 +139,16 @@ test "on large lines that are short of packers, 97% of their speed is used" {
   line = Line { ..random_line(edit rng, 30, 45), belt_rate: 10_000 }
   counts = List.filled_by(4, _ => rng.between(1, 50))
   expect found_rate(line, counts) * 100 >= line.packers.sum(packer => packer.rate) * 97
+}
+
+test "with a margin, 97% of the packers' speed goes to the high shares" {
+  set_time_limit(120s)
+  var rng = random.new(each(0..4))
+  line = Line { ..random_line(edit rng, 30, 45), belt_rate: 10_000 }
+  counts = List.filled_by(4, _ => rng.between(1, 50))
+  high_shares = counts.sum(count => high_share(2, count, counts.sum()))
+  expect found_rate(line, counts, margin: 2) * high_shares
+    >= line.packers.sum(packer => packer.rate) * 970
 }
 
 test "when a kind is finished and the belt can't go faster, its packers are let go" {
@@ -162,7 +198,7 @@ fn Floor.new(line: Line, lanes: [Lane]) -> Floor {
 }
 
 // It's 0 if a table is overfull, or a kind has nobody. The bins are taken to keep up.
-fn Floor.belt_rate(self, line: Line, mix: Mix, kinds: [Kind]) -> Int {
+fn Floor.belt_rate(self, line: Line, mix: Mix, kinds: [Kind], margin: Margin?) -> Int {
   var crews = line.tables.map(_ => List<Int>())
   for packer, post in @posts {
     if post is some(table) { crews[table].push(line.packers[packer].rate) }
@@ -176,7 +212,8 @@ fn Floor.belt_rate(self, line: Line, mix: Mix, kinds: [Kind]) -> Int {
       if @jobs[at] == packed { capacity += min(table.rate, crews[at].sum()) }
     }
 
-    rate = min(rate, capacity * mix.total / mix.count(packed))
+    (count, total) = needed_share(mix.count(packed), mix.total, margin)
+    rate = min(rate, capacity * total / count)
   }
 
   rate
@@ -234,14 +271,15 @@ test "through a day's stages, leaving out any switch or move would slow the belt
     for edit packer in line.packers { packer.rate = rng.between(1, 5) }
   }
 
+  margin = each(margins)
   var previous = List<Lane>()
   for count in [4, 3, 3, 2, 4] {
     kinds = first_kinds(count)
     mix = fixtures.mix(List.filled_by(4, _ => rng.between(10, 50)))
-    lanes = best_lanes(line, mix, kinds, previous)
+    lanes = best_lanes(line, mix, kinds, previous, margin)
     after = Floor(line, lanes)
     for floor in after.with_fewer_changes(Floor(line, previous)) {
-      expect floor.belt_rate(line, mix, kinds) < after.belt_rate(line, mix, kinds)
+      expect floor.belt_rate(line, mix, kinds, margin) < after.belt_rate(line, mix, kinds, margin)
     }
 
     previous = lanes
