@@ -4,18 +4,21 @@ part proofs/plan
 import ./belt { Pace }
 import ./crop { Crop, Kind, Mix }
 import ./layout { Destination, Lane }
-import ./line { Line }
+import ./line { Line, Rate }
+import ./margin { Margin }
 import ./orders { Filling, Order }
 import ./schedule { Span }
 import ./search
 
-// Flows are in fruit a minute.
+// Flows are in fruit a minute. A peak is the flow at a high share, or with no margin, the flow.
 pub data Stage {
   span: Span,
   lanes: List<Lane>,
   pace: Pace,
   lane_flows: List<Int>,
   bin_flows: List<Int>,
+  lane_peaks: List<Int>,
+  bin_peaks: List<Int>,
 }
 
 pub data CropPlan { crop: Crop, stages: List<Stage>, fillings: List<Filling> }
@@ -26,19 +29,34 @@ pub data Plan {
 }
 
 // Whether the stage can be staffed and floods nothing, its belt is as fast as that allows, and its
-// flows are right.
-pub spec fn Stage.is_sound(self, line: Line, mix: Mix) -> Bool {
+// flows and peaks are right.
+pub spec fn Stage.is_sound(self, line: Line, mix: Mix, margin: Margin?) -> Bool {
   layout.is_workable(line, @lanes)
     and belt.is_safe(line, mix, @lanes, @pace.belt_rate, none)
-    and not belt.is_safe(line, mix, @lanes, @pace.belt_rate + 1, none)
-    and @pace.is_at_its_limit(line, mix, @lanes, none)
-    and @lane_flows.size == @lanes.size
+    and belt.is_safe(line, mix, @lanes, @pace.belt_rate, margin)
+    and not belt.is_safe(line, mix, @lanes, @pace.belt_rate + 1, margin)
+    and @pace.is_at_its_limit(line, mix, @lanes, margin)
+    and @are_right_flows(@lane_flows, @bin_flows, line, mix, none)
+    and @are_right_flows(@lane_peaks, @bin_peaks, line, mix, margin)
+    and (every at in 0..@lanes.size { @lane_flows[at] <= @lane_peaks[at] })
+    and (every at in 0..line.bins.size { @bin_flows[at] <= @bin_peaks[at] })
+}
+
+spec fn Stage.are_right_flows(
+  self,
+  at_lanes: [Int],
+  at_bins: [Int],
+  line: Line,
+  mix: Mix,
+  margin: Margin?,
+) -> Bool {
+  at_lanes.size == @lanes.size
     and (every at in 0..@lanes.size {
-      @is_right_flow(@lane_flows[at], line, mix, :tables(@lanes[at].kind), @lanes[at].rate)
+      @is_right_flow(at_lanes[at], line, mix, :tables(@lanes[at].kind), @lanes[at].rate, margin)
     })
-    and @bin_flows.size == line.bins.size
+    and at_bins.size == line.bins.size
     and (every at in 0..line.bins.size {
-      @is_right_flow(@bin_flows[at], line, mix, :bins, line.bins[at].rate)
+      @is_right_flow(at_bins[at], line, mix, :bins, line.bins[at].rate, margin)
     })
 }
 
@@ -50,8 +68,10 @@ spec fn Stage.is_right_flow(
   mix: Mix,
   to: Destination,
   rate: Int,
+  margin: Margin?,
 ) -> Bool {
-  flow <= rate and belt.is_flow_rounded_up(flow, line, mix, @lanes, to, @pace.belt_rate, rate, none)
+  flow <= rate
+    and belt.is_flow_rounded_up(flow, line, mix, @lanes, to, @pace.belt_rate, rate, margin)
 }
 
 // Whether every fruit on the belt is taken off at some outlet, however the outlets share it.
@@ -102,10 +122,10 @@ pub spec fn CropPlan.passes_over_no_order(self, line: Line) -> Bool {
 }
 
 // The crops are run in the order given, and the orders that are listed first are served first.
-pub fn plan_day(line: Line, crops: [Crop], orders: [Order]) -> Plan {
+pub fn plan_day(line: Line, crops: [Crop], orders: [Order], margin: Margin? = none) -> Plan {
   claim result.crops.map(planned => planned.crop) == crops
   claim every planned in result.crops {
-    every stage in planned.stages { stage.is_sound(line, planned.crop.mix) }
+    every stage in planned.stages { stage.is_sound(line, planned.crop.mix, margin) }
   }
 
   claim every planned in result.crops {
@@ -138,7 +158,7 @@ pub fn plan_day(line: Line, crops: [Crop], orders: [Order]) -> Plan {
   for done, crop in crops {
     invariant plans.map(planned => planned.crop) == crops[..done]
     invariant every planned in plans {
-      every stage in planned.stages { stage.is_sound(line, planned.crop.mix) }
+      every stage in planned.stages { stage.is_sound(line, planned.crop.mix, margin) }
     }
 
     invariant every planned in plans {
@@ -154,7 +174,7 @@ pub fn plan_day(line: Line, crops: [Crop], orders: [Order]) -> Plan {
 
     invariant every i in 0..plans.size { plans[i].follows(plans[..i], orders) }
 
-    planned = plan_crop(line, crop, still_open, edit previous)
+    planned = plan_crop(line, crop, still_open, margin, edit previous)
     still_open = planned.fillings.map(filling => filling.remainder())
     plans.push(planned)
   }
@@ -171,10 +191,16 @@ pub spec fn trays_for(plans: [CropPlan], order: Int) -> Int {
 }
 
 // `lanes` is how the line was left, and the crop's stages change it as little as they can.
-fn plan_crop(line: Line, crop: Crop, orders: [Order], edit lanes: List<Lane>) -> CropPlan {
+fn plan_crop(
+  line: Line,
+  crop: Crop,
+  orders: [Order],
+  margin: Margin?,
+  edit lanes: List<Lane>,
+) -> CropPlan {
   claim result.crop == crop and schedule.are_for(result.fillings, orders, crop)
   claim schedule.fit_in(result.fillings, result.crop)
-  claim every stage in result.stages { stage.is_sound(line, result.crop.mix) }
+  claim every stage in result.stages { stage.is_sound(line, result.crop.mix, margin) }
   claim every stage in result.stages { stage.carries_the_belt() and stage.packs_for(orders) }
   claim result.runs_the_crop() and result.earns_its_trays(orders)
   claim result.passes_over_no_order(line)
@@ -185,14 +211,14 @@ fn plan_crop(line: Line, crop: Crop, orders: [Order], edit lanes: List<Lane>) ->
     // If an order gives way to another of its kind, there's nothing to switch.
     kinds = span.serving.map(at => orders[at].kind)
     if stages.is_empty() or not layout.packs_exactly(lanes, kinds) {
-      lanes = search.best_lanes(line, crop.mix, kinds, lanes)
+      lanes = search.best_lanes(line, crop.mix, kinds, lanes, margin)
     }
 
     prove every lane in lanes {
       any at in span.serving { lane.kind == orders[at].kind }
     }
 
-    stages.push(Stage(line, crop.mix, span, lanes))
+    stages.push(Stage(line, crop.mix, span, lanes, margin))
   }
 
   prove stages.map(stage => stage.span) == scheduled.spans
@@ -200,17 +226,30 @@ fn plan_crop(line: Line, crop: Crop, orders: [Order], edit lanes: List<Lane>) ->
   CropPlan { crop, stages, fillings: scheduled.fillings }
 }
 
-fn Stage.new(line: Line, mix: Mix, span: Span, lanes: [Lane]) -> Stage {
+fn Stage.new(line: Line, mix: Mix, span: Span, lanes: [Lane], margin: Margin?) -> Stage {
   proved require layout.is_workable(line, lanes)
   claim result.span == span and result.lanes == lanes
-  claim result.is_sound(line, mix)
+  claim result.is_sound(line, mix, margin)
   claim result.carries_the_belt() by { carries_the_belt(result, line, mix) }
 
-  pace = belt.pace(line, mix, lanes)
-  lane_flows = lanes.map(lane => {
-    belt.flow(line, mix, lanes, :tables(lane.kind), pace.belt_rate, lane.rate)
+  pace = belt.pace(line, mix, lanes, margin)
+  (lane_flows, bin_flows) = flows(line, mix, lanes, pace.belt_rate, none)
+  (lane_peaks, bin_peaks) = flows(line, mix, lanes, pace.belt_rate, margin)
+  Stage { span, lanes, pace, lane_flows, bin_flows, lane_peaks, bin_peaks }
+}
+
+// Returns the flows at the lanes, and those at the bins.
+fn flows(
+  line: Line,
+  mix: Mix,
+  lanes: [Lane],
+  belt_rate: Rate,
+  margin: Margin?,
+) -> (List<Int>, List<Int>) {
+  at_lanes = lanes.map(lane => {
+    belt.flow(line, mix, lanes, :tables(lane.kind), belt_rate, lane.rate, margin)
   })
 
-  bin_flows = line.bins.map(bin => belt.flow(line, mix, lanes, :bins, pace.belt_rate, bin.rate))
-  Stage { span, lanes, pace, lane_flows, bin_flows }
+  at_bins = line.bins.map(bin => belt.flow(line, mix, lanes, :bins, belt_rate, bin.rate, margin))
+  (at_lanes, at_bins)
 }

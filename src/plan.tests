@@ -23,6 +23,14 @@ test "when an order is full, its tables switch and the belt speeds up" {
   expect stages[1].lane_flows == [50, 50, 50, 50] and stages[1].bin_flows == [200]
 }
 
+test "with a margin, the belt slows, and each flow keeps its sampled share" {
+  plan = plan_day(four_tables(), [crop(1000, [40, 60])], [order("A", 99)], margin: 2)
+  stage = plan.crops[0].stages[0]
+  expect stage.pace.belt_rate == 400
+  expect stage.lane_flows == [40, 40, 40, 40] and stage.bin_flows == [240]
+  expect stage.lane_peaks == [50, 50, 50, 50] and stage.bin_peaks == [278]
+}
+
 test "two growers' part trays don't add up to a whole one" {
   plan = plan_day(four_tables(), [crop(19, [1]), crop(19, [1])], [order("A", 3)])
   expect plan.crops.all(planned => planned.fillings[0].trays() == 1)
@@ -71,12 +79,14 @@ test "on any line, the outlets carry the whole belt, and the trays come from fru
   rates: (Speed, Speed),
   crops: [AnyCrop; 2],
   wanted: [(Small, Small); 4],
+  margin: Margin,
 ) {
   set_time_limit(120s)
   line = any_line(tables.filter_map(x => x), packers.filter_map(x => x), rates.0, rates.1)
   counts = crops.map(given => [given.counts[0] + 1] + given.counts[1..].map(count => Int(count)))
   runs = List.filled_by(2, at => crop(Int(crops[at].fruit) + 1, counts[at]))
-  plan = plan_day(line, runs, wanted.map(((size, trays)) => order(fixtures.sizes[size], trays)))
+  orders = wanted.map(((size, trays)) => order(fixtures.sizes[size], trays))
+  plan = plan_day(line, runs, orders, each(none, some(margin)))
 
   for at, planned in plan.crops {
     total = counts[at].sum()

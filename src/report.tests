@@ -10,6 +10,8 @@ fn stage(fruit: Size, belt_rate: Rate) -> Stage {
     pace: Pace { belt_rate, bottleneck: :belt },
     lane_flows: [],
     bin_flows: [],
+    lane_peaks: [],
+    bin_peaks: [],
   }
 }
 

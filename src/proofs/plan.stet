@@ -1,9 +1,13 @@
 // Why a sound stage's outlets carry the whole belt.
 part of plan
 
+spec fn Stage.has_right_flows(self, line: Line, mix: Mix) -> Bool {
+  @are_right_flows(@lane_flows, @bin_flows, line, mix, none)
+}
+
 // Each group of outlets carries its share, and the shares add up to the sample.
 proof fn carries_the_belt(stage: Stage, line: Line, mix: Mix) {
-  require stage.is_sound(line, mix)
+  require stage.has_right_flows(line, mix)
   claim stage.carries_the_belt()
 
   tables_carry_their_share(stage, line, mix, stage.lanes.size)
@@ -41,7 +45,7 @@ proof fn one_more_kind(stage: Stage, at: Int, count: Int) {
 }
 
 proof fn tables_carry_their_share(stage: Stage, line: Line, mix: Mix, count: Int) {
-  require stage.is_sound(line, mix), 0 <= count <= stage.lanes.size
+  require stage.has_right_flows(line, mix), 0 <= count <= stage.lanes.size
   claim flow_of_kinds(stage, stage.lanes[..count], stage.lanes.size) * mix.total
     >= stage.pace.belt_rate * belt.at_tables(mix, stage.lanes[..count])
 
@@ -55,7 +59,7 @@ proof fn tables_carry_their_share(stage: Stage, line: Line, mix: Mix, count: Int
 }
 
 proof fn kind_carries_its_share(stage: Stage, line: Line, mix: Mix, kind: Kind, count: Int) {
-  require stage.is_sound(line, mix), 0 <= count <= stage.lanes.size
+  require stage.has_right_flows(line, mix), 0 <= count <= stage.lanes.size
   claim flow_of_kind(stage, kind, count) * mix.total
       * layout.total_rate(line, stage.lanes, :tables(kind))
     >= stage.pace.belt_rate * mix.count(kind)
@@ -64,7 +68,14 @@ proof fn kind_carries_its_share(stage: Stage, line: Line, mix: Mix, kind: Kind, 
   if count > 0 {
     kind_carries_its_share(stage, line, mix, kind, count - 1)
     lane = stage.lanes[count - 1]
-    prove stage.is_right_flow(stage.lane_flows[count - 1], line, mix, :tables(lane.kind), lane.rate)
+    prove stage.is_right_flow(
+      stage.lane_flows[count - 1],
+      line,
+      mix,
+      :tables(lane.kind),
+      lane.rate,
+      none,
+    )
     prove layout.total_rate(line, stage.lanes[..count], :tables(kind))
       == layout.total_rate(line, stage.lanes[..count - 1], :tables(kind))
         + if lane.kind == kind { lane.rate } else { 0 }
@@ -72,7 +83,7 @@ proof fn kind_carries_its_share(stage: Stage, line: Line, mix: Mix, kind: Kind, 
 }
 
 proof fn bins_carry_their_share(stage: Stage, line: Line, mix: Mix, count: Int) {
-  require stage.is_sound(line, mix), 0 <= count <= line.bins.size
+  require stage.has_right_flows(line, mix), 0 <= count <= line.bins.size
   claim stage.bin_flows[..count].sum() * mix.total * layout.total_rate(line, stage.lanes, :bins)
     >= stage.pace.belt_rate * belt.share(mix, stage.lanes, :bins)
       * line.bins[..count].sum(bin => bin.rate)
@@ -85,6 +96,7 @@ proof fn bins_carry_their_share(stage: Stage, line: Line, mix: Mix, count: Int) 
       mix,
       :bins,
       line.bins[count - 1].rate,
+      none,
     )
   }
 }
