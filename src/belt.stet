@@ -31,8 +31,8 @@ pub fn sampled(mix: Mix, lanes: [Lane], to: Destination) -> Int {
   proof at_tables_by_kind(mix, mix.kinds(), lanes)
   match to {
     :tables(kind) => mix.count(kind)
-    :bins =>
-      mix.kinds().filter(kind => destination(lanes, kind) == :bins).sum(kind => mix.count(kind))
+    :bins => mix.total
+      - mix.kinds().filter(kind => destination(lanes, kind) != :bins).sum(kind => mix.count(kind))
   }
 }
 

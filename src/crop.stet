@@ -1,5 +1,6 @@
 // One grower's crop, and what its sample says about the fruit in it.
 import ./bands { Bands, Grams }
+import ./margin { Margin, last_far_below, low_share }
 
 pub type Kilograms = Decimal(3) where 0 < it <= 1_000_000_000
 
@@ -9,10 +10,10 @@ pub data Kind { size: Text, grade: Text }
 pub data SampledFruit { grams: Grams, grade: Text } where grams > 0
 
 // How many of a sample's fruit are of each kind. That share of the belt's flow is taken to be of
-// that kind, all through the crop.
+// that kind, all through the crop. A mix of low shares leaves some fruit of no known kind.
 pub type Mix { pub readonly total: Size, counts: Map<Kind, Size> }
   claim @total > 0
-  claim @counts.values().sum() == @total  // No fruit is lost or counted twice.
+  claim @counts.values().sum() <= @total  // No fruit is counted twice.
 
 fn SampledFruit.kind(self, bands: Bands) -> Kind {
   claim result.grade == @grade
@@ -23,7 +24,7 @@ fn SampledFruit.kind(self, bands: Bands) -> Kind {
 
 // Whether each of the sample's fruit is counted once, under its own size and grade.
 pub spec fn Mix.is_of(self, bands: Bands, sample: [SampledFruit]) -> Bool {
-  @total == sample.size and every kind: Kind {
+  @total == sample.size and @counts.values().sum() == @total and every kind: Kind {
     @count(kind) == sample.count(fruit => fruit.kind(bands) == kind)
   }
 }
@@ -61,7 +62,7 @@ pub fn Mix.kinds(self) -> List<Kind> {
     every i in 0..j { result[i] != result[j] }
   }
 
-  claim result.sum(kind => @count(kind)) == @total
+  claim result.sum(kind => @count(kind)) == @counts.values().sum()
 
   @counts.keys()
 }
@@ -71,6 +72,18 @@ pub fn Mix.expected(self, kind: Kind, among: Size) -> Size {
   claim result * @total <= among * @count(kind) < (result + 1) * @total
 
   among.mul_div(@count(kind), @total, :floor) else panic("a share is no more than the whole")
+}
+
+// The mix of 1,000 fruit in which every kind is at its low share.
+pub fn Mix.at_low_shares(self, margin: Margin) -> Mix {
+  claim result.total == 1000
+  claim every kind: Kind {
+    result.count(kind) == last_far_below(margin, @count(kind), @total)
+  }
+
+  var counts = Map<Kind, Size>()
+  for kind, count in @counts { counts[kind] = low_share(margin, count, @total) }
+  Mix { total: 1000, counts }
 }
 
 pub data Crop { grower: Text, kilograms: Kilograms, fruit: Size, mix: Mix } where fruit > 0

@@ -6,7 +6,7 @@ import ./crop { Crop, Kind, Mix }
 import ./layout { Destination, Lane }
 import ./line { Line, Rate }
 import ./margin { Margin }
-import ./orders { Filling, Order }
+import ./orders { Filling, Order, Trays }
 import ./schedule { Span }
 import ./search
 
@@ -24,8 +24,10 @@ pub data Stage {
 pub data CropPlan { crop: Crop, stages: List<Stage>, fillings: List<Filling> }
 
 pub data Plan {
+  margin: Margin?,
   crops: List<CropPlan>,
   still_open: List<Order>,  // each order, with the trays that it lacks at the end of the day
+  at_risk: List<Trays>,  // for each order, the packed trays that it wouldn't get at the low shares
 }
 
 // Whether the stage can be staffed and floods nothing, its belt is as fast as that allows, and its
@@ -154,6 +156,9 @@ pub fn plan_day(line: Line, crops: [Crop], orders: [Order], margin: Margin? = no
     result.crops[done].follows(result.crops[..done], orders)
   }
 
+  claim result.margin == margin and result.at_risk.size == orders.size
+  claim every at in 0..orders.size { 0 <= result.at_risk[at] <= trays_for(result.crops, at) }
+
   var plans = List<CropPlan>(), still_open = copy orders, previous = List<Lane>()
   for done, crop in crops {
     invariant plans.map(planned => planned.crop) == crops[..done]
@@ -179,7 +184,26 @@ pub fn plan_day(line: Line, crops: [Crop], orders: [Order], margin: Margin? = no
     plans.push(planned)
   }
 
-  Plan { crops: plans, still_open }
+  lean = if margin is some(given) {
+    open_at_low_shares(line, crops, orders, given)
+  } else {
+    still_open
+  }
+
+  at_risk = List.filled_by(orders.size, at => Trays(max(lean[at].trays - still_open[at].trays, 0)))
+  Plan { margin, crops: plans, still_open, at_risk }
+}
+
+// What's left of each order after a day on which every kind is at its low share.
+fn open_at_low_shares(line: Line, crops: [Crop], orders: [Order], margin: Margin) -> List<Order> {
+  var still_open = copy orders
+  for crop in crops {
+    lean = Crop { ..crop, mix: crop.mix.at_low_shares(margin) }
+    still_open =
+      schedule.schedule(line, lean, still_open).fillings.map(filling => filling.remainder())
+  }
+
+  still_open
 }
 
 pub spec fn trays_for(plans: [CropPlan], order: Int) -> Int {

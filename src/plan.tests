@@ -56,6 +56,26 @@ test "the lanes stay as they are for the next order of a kind, and for a crop li
   expect stages.size == 3 and stages.all(stage => stage.lanes == stages[0].lanes)
 }
 
+// With a margin of 2, the low share for 20 of 100 fruit is 13.2%, and for 80 it's 70.9%.
+test "an order's trays are at risk if it wouldn't get them at the low shares" {
+  crops = [crop(1000, [20, 80])]
+  plan = plan_day(four_tables(), crops, [order("A", 15), order("B", 70), order("A", 9)], margin: 2)
+  expect plan.still_open == [order("A", 0), order("B", 0), order("A", 4)]
+  expect plan.at_risk == [2, 0, 5]
+}
+
+test "an order that a later crop would make up is safe, and the one below it bears the risk" {
+  crops = [crop(1000, [20, 80]), crop(1000, [20, 80])]
+  expect plan_day(four_tables(), crops, [order("A", 15), order("A", 99)], margin: 2).at_risk
+    == [0, 14]
+}
+
+test "an order that would get more at the low shares has none at risk" {
+  line = fixtures.line(four_tables().tables[..1], [50])
+  plan = plan_day(line, [crop(60, [20, 80])], [order("A", 2), order("B", 9)], margin: 2)
+  expect plan.still_open == [order("A", 1), order("B", 9)] and plan.at_risk == [1, 0]
+}
+
 type Small = Int where 0 <= it <= 3
 type Speed = Int where 1 <= it <= 300
 data AnyTable { rate: Speed, extra_places: Small, cannot_pack: Small? }
