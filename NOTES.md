@@ -20,6 +20,7 @@ None.
 - Orders come before speed. An ordered kind gets a table if one can be found, even if that slows the belt, and none of it spills to the bins while it has one.
 - If there are more ordered kinds than tables or packers, orders are served as they're listed. The fruit of those that wait goes to the bins, and isn't run again.
 - Without `--margin`, nothing is allowed for a sample that's off, and a table may be planned at exactly its rate. With it, the belt rate, the bottleneck and whether a switch or move is worthwhile all go by the high shares.
+- A margin's decimal places go by its value, so 1.500 is taken as 1.5. If `--margin` is given twice, the last one counts.
 - A crop's number of fruit is its weight over its sample's mean weight, rounded down. A kind that isn't in the sample is expected to have no fruit, and goes to the bins.
 - A kind's fruit goes to one order at a time. When a stage starts, an order gets no table if the rest of the crop can't give it another whole tray.
 - Tables only switch when an order fills or the crop changes, so an order keeps its table after its last whole tray from a crop, even if another is waiting.

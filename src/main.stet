@@ -1,25 +1,27 @@
-// laneplan FOLDER
+// laneplan FOLDER [--margin Z]
 //
 // Reads a day's files from the folder, and prints its lane plan.
 import cli
 import io
 import system
 import ./input { File, Mistake }
+import ./margin { Margin }
 import ./plan
 import ./report
 
 // Plans a kiwifruit grading line's outlets, packers and belt rate for each grower's crop.
 data Options {
   folder: cli.File,  // holds line.json, packers.csv, orders.csv, crops.csv and samples.csv
+  margin: Margin?,   // allow for samples that are off by Z standard errors
 }
 
-Options is cli.Cli { folder as "FOLDER" }
+Options is cli.Cli { folder as "FOLDER", margin as "--margin Z" }
 
-fn plan_text<E>(read: fn(File) -> Text fails E) -> Text {
+fn plan_text<E>(read: fn(File) -> Text fails E, margin: Margin? = none) -> Text {
   line = input.read_line(read(:line), read(:packers))
   orders = input.read_orders(line, read(:orders))
   crops = input.read_crops(line, read(:crops), read(:samples))
-  report.report(line, orders, plan.plan_day(line, crops, orders))
+  report.report(line, orders, plan.plan_day(line, crops, orders, margin))
 }
 
 fn report_error(exit_code: u8, message: Str) -> u8 {
@@ -29,7 +31,7 @@ fn report_error(exit_code: u8, message: Str) -> u8 {
 fn main() -> u8 {
   options = cli.read<Options>("laneplan") catch e { return cli.report(e) }
   folder = options.folder.path()
-  text = plan_text(file => io.read_text("{folder}/{file.file_name}")) catch e {
+  text = plan_text(file => io.read_text("{folder}/{file.file_name}"), options.margin) catch e {
     return match e {
       Mistake(mistake) => report_error(1, mistake.message())
       io.Error(reason) => report_error(2, "{reason}")

@@ -1,8 +1,9 @@
 // These tests run the real main on a simulated machine.
+import json
 import random
 import tasks
 import server/scenarios { CommandResult, run_command, start_command, write_file }
-import ./line { Rate }
+import ./line { Bin, Rate, Table }
 
 const line_json = """
   \{
@@ -371,6 +372,117 @@ test "where outlets of like rates share the fruit, each printed flow is exact" (
     bins = List.filled_by(3, _ => Rate(rng.between(100, 300)))
     expect_exact_plan(rng.between(200, 400), tables, bins, rng.between(1, 50), rng.between(1, 50))
   }
+}
+
+// Writes out a line with sizes 36, 33 and 30, which start at 88 g, 102 g and 113 g.
+fn write_line(belt_rate: Rate, tables: List<Table>, bins: [Rate], packers: [Rate]) {
+  named_bins = List.filled_by(bins.size, at => Bin { name: "Bin {at + 1}", rate: bins[at] })
+  write_file(
+    "day/line.json",
+    """
+      \{
+        "belt_rate": {belt_rate},
+        "grades": ["1"],
+        "sizes": [
+          \{"name": "undersize", "from_grams": 0},
+          \{"name": "36", "from_grams": 88, "per_tray": 36},
+          \{"name": "33", "from_grams": 102, "per_tray": 33},
+          \{"name": "30", "from_grams": 113, "per_tray": 30}
+        ],
+        "tables": {json.encode(tables)},
+        "bins": {json.encode(named_bins)}
+      }
+      """,
+  )
+  rows = List.filled_by(packers.size, at => "P{at + 1},{packers[at]}\n")
+  write_file("day/packers.csv", "packer,rate\n{rows.join("")}")
+}
+
+fn write_orders(rows: [Str]) {
+  write_file("day/orders.csv", "order,size,grade,trays\n{rows.join("\n")}\n")
+}
+
+// Each pair in the sample is a number of fruit, and what each of them weighs in grams.
+data Block { name: Text, kilograms: Int, sample: List<(Size, Int)> }
+
+fn write_crops(blocks: [Block]) {
+  var crops = "grower,kilograms\n", samples = "grower,grams,grade\n"
+  for block in blocks {
+    crops.add("{block.name},{block.kilograms}\n")
+    for (count, grams) in block.sample { samples.add("{block.name},{grams},1\n".repeat(count)) }
+  }
+
+  write_file("day/crops.csv", crops)
+  write_file("day/samples.csv", samples)
+}
+
+test "a margin slows the belt, and adds Low, High, Peak and At risk" with scenarios {
+  with_day(() => {
+    tables = [Table { name: "T1", rate: 100, places: 1 }]
+    write_line(900, tables, bins: [600], packers: [60])
+    write_orders(["Japan-1,33,1,500"])
+    write_crops([Block { name: "Block A", kilograms: 850, sample: [(20, 105), (80, 80)] }])
+    stdout = """
+      Rates and flows are in fruit a minute. A * marks a packer who has to move.
+      Margin: 2.00 standard errors
+
+      == Crop 1: Block A ==
+      850 kg, about 10,000 fruit, in 49 min
+      Belt rate: 206
+      Bottleneck at 206: the packers for size 33 grade 1 at T1
+
+      Size       Grade  Sampled  Share    Low   High  Fruit
+      undersize  1           80  80.0%  70.9%  86.8%  8,000
+      33         1           20  20.0%  13.2%  29.1%  2,000
+
+      Stage 1: 49 min, until the crop ends
+      Belt rate 206, held by the packers for size 33 grade 1 at T1
+      Outlet  Size   Grade  Order    Flow  Peak  Rate  Packers  Switch
+      T1      33     1      Japan-1    42    60    60  P1
+      Bin 1   other  other            165   179   600
+
+      Packed from this crop:
+      Order    Size  Grade  Trays  Loose fruit  Trays to go
+      Japan-1  33    1         60           20          440
+
+      == Orders at the end of the day ==
+      Order    Size  Grade  Ordered  Packed  Short  At risk
+      Japan-1  33    1          500      60    440       20
+
+      """
+    expect run_command("day --margin 2") == CommandResult { stdout }
+  })
+}
+
+test "a margin can come before or after the folder, and is printed with two places" with scenarios {
+  with_day(() => {
+    (given, printed) = each(("0.01", "0.01"), ("1.5", "1.50"), ("5", "5.00"))
+    after = run_command("day --margin {given}")
+    expect after.stdout.lines()[1] == "Margin: {printed} standard errors"
+    expect run_command("--margin {given} day") == after
+  })
+}
+
+test "a wrong margin exits with 2, and prints no plan" with scenarios {
+  with_day(() => {
+    for given in ["0", "0.00", "-1", "5.01", "1.645", "0.001", "two", "nan", "2%", "1,5", ""] {
+      refusal = run_command("day --margin {given}")
+      expect refusal.exit_code == 2 and refusal.stdout == "" and refusal.stderr.contains("margin")
+    }
+  })
+}
+
+test "an idle table has no peak" with scenarios {
+  with_day(() => {
+    write_file("day/orders.csv", "order,size,grade,trays\nES,30,1,10\n")
+    expect run_command("day --margin 1").stdout.contains("""
+      Outlet  Size   Grade  Order  Flow  Peak  Rate  Packers  Switch
+      T1      idle                                            closes
+      T2      idle
+      Bin     other  other          400   400   400
+
+      """)
+  })
 }
 
 // Changes one byte of one file, or cuts the file off there.

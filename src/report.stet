@@ -5,28 +5,33 @@ import unicode { Align }
 import ./crop { Crop, Kind }
 import ./layout { Lane }
 import ./line { Line }
+import ./margin { Margin, Thousandths, high_share, low_share }
 import ./orders { Filling, Order }
 import ./plan { CropPlan, Plan, Stage }
 import ./seating
 
 pub fn report(line: Line, orders: [Order], plan: Plan) -> Text {
-  var sections: List<Text> = [
-    "Rates and flows are in fruit a minute. A * marks a packer who has to move.\n",
-  ]
+  var sections: List<Text> = [plan_heading(plan.margin)]
   var previous: List<Lane>? = none
   for at, planned in plan.crops {
     sections.push(crop_heading(at + 1, planned))
-    sections.push(mix_table(line, planned.crop))
+    sections.push(mix_table(line, planned.crop, plan.margin))
     for number, stage in planned.stages {
-      sections.push(stage_heading(planned, number) + lane_table(line, orders, stage, previous))
+      lanes = lane_table(line, orders, stage, previous, shows_peaks: plan.margin is not none)
+      sections.push(stage_heading(planned, number) + lanes)
       previous = stage.lanes
     }
 
     sections.push(tray_table(planned.fillings))
   }
 
-  sections.push("== Orders at the end of the day ==\n" + order_table(line, orders, plan.still_open))
+  sections.push("== Orders at the end of the day ==\n" + order_table(line, orders, plan))
   sections.join("\n")
+}
+
+fn plan_heading(margin: Margin?) -> Text {
+  legend = "Rates and flows are in fruit a minute. A * marks a packer who has to move.\n"
+  if margin is some(given) { "{legend}Margin: {given} standard errors\n" } else { legend }
 }
 
 fn crop_heading(number: Int, planned: CropPlan) -> Text {
@@ -43,8 +48,10 @@ fn crop_heading(number: Int, planned: CropPlan) -> Text {
     + sentence("Bottleneck at {low}: {bottleneck(slowest)}")
 }
 
-fn mix_table(line: Line, crop: Crop) -> Text {
-  var rows: List<List<Text>> = [["Size", "Grade", "Sampled", "Share", "Fruit"]]
+fn mix_table(line: Line, crop: Crop, margin: Margin?) -> Text {
+  var headings: List<Text> = ["Size", "Grade", "Sampled", "Share"]
+  if margin is not none { headings += ["Low", "High"] }
+  var rows: List<List<Text>> = [headings + ["Fruit"]]
   for band in line.bands.list {
     for grade in line.grades {
       kind = Kind { size: band.name, grade }
@@ -52,13 +59,20 @@ fn mix_table(line: Line, crop: Crop) -> Text {
       if count == 0 { continue }
 
       percent = (100.0 * F64(count) / F64(crop.mix.total)).to_fixed(1)
-      fruit = crop.mix.expected(kind, crop.fruit)
-      rows.push([kind.size, kind.grade, count.with_commas(), "{percent}%", fruit.with_commas()])
+      var row: List<Text> = [kind.size, kind.grade, count.with_commas(), "{percent}%"]
+      if margin is some(given) {
+        row.push(percentage(low_share(given, count, crop.mix.total)))
+        row.push(percentage(high_share(given, count, crop.mix.total)))
+      }
+
+      rows.push(row + [crop.mix.expected(kind, crop.fruit).with_commas()])
     }
   }
 
-  unicode.format_table(rows, [:left, :left, :right, :right, :right])
+  unicode.format_table(rows, [:left, :left, :right, :right, :right, :right, :right])
 }
+
+fn percentage(share: Thousandths) -> Text { "{share / 10}.{share % 10}%" }
 
 fn stage_heading(planned: CropPlan, at: Size) -> Text {
   stage = planned.stages[at]
@@ -89,16 +103,34 @@ fn bottleneck(stage: Stage) -> Text {
   }
 }
 
+const peak_column = 5
+
 // `previous` is none for the day's first stage, when nothing is a switch.
-fn lane_table(line: Line, orders: [Order], stage: Stage, previous: List<Lane>?) -> Text {
+fn lane_table(
+  line: Line,
+  orders: [Order],
+  stage: Stage,
+  previous: List<Lane>?,
+  shows_peaks: Bool,
+) -> Text {
   before = previous else stage.lanes
   var rows: List<List<Text>> = [
-    ["Outlet", "Size", "Grade", "Order", "Flow", "Rate", "Packers", "Switch"],
+    ["Outlet", "Size", "Grade", "Order", "Flow", "Peak", "Rate", "Packers", "Switch"],
   ]
   for table in line.tables {
     was = seating.kind_at(table, before)
     at = stage.lanes.find_where(lane => lane.table == table) else {
-      rows.push([table.name, "idle", "", "", "", "", "", if was is none { "" } else { "closes" }])
+      rows.push([
+        table.name,
+        "idle",
+        "",
+        "",
+        "",
+        "",
+        "",
+        "",
+        if was is none { "" } else { "closes" },
+      ])
       continue
     }
 
@@ -111,6 +143,7 @@ fn lane_table(line: Line, orders: [Order], stage: Stage, previous: List<Lane>?) 
       lane.kind.grade,
       orders[order].name,
       "{stage.lane_flows[at]}",
+      "{stage.lane_peaks[at]}",
       "{lane.rate}",
       crew_names(lane, before),
       switch(was, lane.kind),
@@ -118,10 +151,17 @@ fn lane_table(line: Line, orders: [Order], stage: Stage, previous: List<Lane>?) 
   }
 
   for at, bin in line.bins {
-    rows.push([bin.name, "other", "other", "", "{stage.bin_flows[at]}", "{bin.rate}"])
+    (flow, peak) = (stage.bin_flows[at], stage.bin_peaks[at])
+    rows.push([bin.name, "other", "other", "", "{flow}", "{peak}", "{bin.rate}"])
   }
 
-  table_text = unicode.format_table(rows, [:left, :left, :left, :left, :right, :right])
+  var columns: List<Align> = [:left, :left, :left, :left, :right, :right, :right]
+  if not shows_peaks {
+    _ = columns.remove(peak_column)
+    for edit row in rows { _ = row.remove(peak_column) }
+  }
+
+  table_text = unicode.format_table(rows, columns)
   spare = line.packers.filter(packer => not stage.lanes.any(lane => lane.crew.has(packer)))
   if spare.is_empty() { return table_text }
 
@@ -158,16 +198,23 @@ fn tray_table(fillings: [Filling]) -> Text {
   "Packed from this crop:\n" + unicode.format_table(rows, order_columns)
 }
 
-fn order_table(line: Line, orders: [Order], still_open: [Order]) -> Text {
+fn order_table(line: Line, orders: [Order], plan: Plan) -> Text {
   var rows: List<List<Text>> = [["Order", "Size", "Grade", "Ordered", "Packed", "Short"]]
+  var columns = copy order_columns
+  if plan.margin is not none {
+    rows[0].push("At risk")
+    columns.push(:right)
+  }
+
   for at, order in orders {
-    short = still_open[at].trays
+    short = plan.still_open[at].trays
     var row = order_row(order, [order.trays, order.trays - short, short])
+    if plan.margin is not none { row.push(plan.at_risk[at].with_commas()) }
     if not line.tables.any(table => table.can_pack(order.kind)) { row.push("no table can pack it") }
     rows.push(row)
   }
 
-  unicode.format_table(rows, order_columns)
+  unicode.format_table(rows, columns)
 }
 
 const order_columns: List<Align> = [:left, :left, :left, :right, :right, :right]

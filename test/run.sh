@@ -27,6 +27,10 @@ mv out first
 expect_exit 0 "$PROGRAM" "$(dirname "$0")/../example"
 diff first out
 
+# It may only read the folder, which isn't always the first argument.
+expect_exit 0 "$PROGRAM" --margin 2 "$(dirname "$0")/../example"
+expect_text out 'Margin: 2.00 standard errors'
+
 expect_exit 2 "$PROGRAM" missing
 expect_text err 'no such file or folder'
 
