@@ -2,8 +2,9 @@
 """Plans a day at a very large packhouse, and checks the printed plan against the files.
 
 The checks use exact fractions, and share nothing with the program. An argument multiplies the
-size of the line.
+size of the line, and a second one is the margin.
 """
+import functools
 import json
 import math
 import os
@@ -15,6 +16,7 @@ from collections import Counter
 from fractions import Fraction
 
 SCALE = float(sys.argv[1]) if len(sys.argv) > 1 else 1
+MARGIN = sys.argv[2] if len(sys.argv) > 2 else None
 SIZES = [("small", 0, None), ("42", 72, 42), ("39", 80, 39), ("36", 88, 36), ("33", 102, 33),
          ("30", 113, 30), ("27", 123, 27), ("25", 133, 25), ("22", 143, 22), ("big", 165, None)]
 PER_TRAY = {name: count for name, _, count in SIZES if count}
@@ -65,14 +67,33 @@ def rows_of(text, first_cell):
     return [re.split(r"  +", row) for row in re.findall(rf"^{first_cell}\d+ .*", text, re.M)]
 
 
-def check_stage(stage, shares):
+def outlets_of(stage, first_cell):
+    """Without a margin there's no Peak, so this repeats Flow in its place."""
+    flow = 3 if first_cell == "B" else 4  # A bin has no order.
+    return [row if MARGIN else row[:flow + 1] + row[flow:] for row in rows_of(stage, first_cell)]
+
+
+@functools.cache
+def low_and_high(s, n):
+    if not MARGIN:
+        return s, s
+    z = Fraction(MARGIN)
+    steps = (Fraction(step, 1000) for step in range(1001))
+    far = [p for p in steps if n * (p - s) ** 2 >= z ** 2 * p * (1 - p)]
+    return max((p for p in far if p < s), default=0), min((p for p in far if p > s), default=1)
+
+
+def check_stage(stage, shares, sample_size):
     """Returns the stage's belt rate."""
+    def high(share):
+        return low_and_high(share, sample_size)[1]
+
     belt_rate = int(re.search(r"^Belt rate (\d+)", stage, re.M)[1])
     capacities, flows, working, lanes = Counter(), Counter(), [], []
-    for row in rows_of(stage, "T"):
+    for row in outlets_of(stage, "T"):
         if row[1] == "idle":
             continue
-        name, size, grade, order, flow, rate, crew = row[:7]
+        name, size, grade, order, flow, peak, rate, crew = row[:8]
         table, crew = tables[name], crew.replace("*", "").split(", ")
         assert size in table["sizes"] and grade in table["grades"], row
         assert orders[order][:2] == (size, grade) and len(crew) <= table["places"], row
@@ -80,20 +101,24 @@ def check_stage(stage, shares):
         capacities[size, grade] += int(rate)
         flows[size, grade] += int(flow)
         working += crew
-        lanes.append((name, (size, grade), int(flow), int(rate)))
+        lanes.append((name, (size, grade), int(flow), int(peak), int(rate)))
     assert len(working) == len(set(working)), stage
 
     streams = [(shares[kind], flows[kind], capacities[kind]) for kind in capacities]
     binned = 1 - sum(share for share, _, _ in streams)
     streams.append((binned, sum(int(row[3]) for row in rows_of(stage, "B")), sum(bins.values())))
     assert all(belt_rate * share <= flow <= most for share, flow, most in streams), stage
-    assert belt_rate == min(top_rate, *(most // share for share, _, most in streams if share)), stage
+    limits = [most // high(share) for share, _, most in streams if high(share)]
+    assert belt_rate == min(top_rate, *limits), stage
 
-    for name, kind, flow, rate in lanes:
-        assert flow == math.ceil(belt_rate * shares[kind] * rate / capacities[kind]), (name, stage)
-    for name, _, _, flow, rate in rows_of(stage, "B"):
-        exact = belt_rate * binned * Fraction(bins[name], sum(bins.values()))
-        assert int(flow) == math.ceil(exact) <= int(rate) == bins[name], (name, stage)
+    for name, kind, flow, peak, rate in lanes:
+        part = Fraction(belt_rate * rate, capacities[kind])
+        assert flow == math.ceil(part * shares[kind]), (name, stage)
+        assert flow <= peak == math.ceil(part * high(shares[kind])) <= rate, (name, stage)
+    for name, _, _, flow, peak, rate in outlets_of(stage, "B"):
+        part = Fraction(belt_rate * bins[name], sum(bins.values()))
+        assert int(flow) == math.ceil(part * binned) <= int(rate) == bins[name], (name, stage)
+        assert int(flow) <= int(peak) == math.ceil(part * high(binned)) <= int(rate), (name, stage)
     return belt_rate
 
 
@@ -120,40 +145,71 @@ def time_text(seconds):
     return f"{hours} h {minutes} min".removeprefix("0 h ")
 
 
-def check_crop(grower, text, to_go):
-    """Runs the crop through its printed stages, and takes the trays that it packs off `to_go`."""
+def estimate(grower):
+    """Returns the crop's number of fruit, and each kind's sampled share."""
     sample = samples[grower]
     kinds = Counter(([name for name, low, _ in SIZES if low <= grams][-1], grade)
                     for grams, grade in sample)
     shares = Counter({kind: Fraction(count, len(sample)) for kind, count in kinds.items()})
-    fruit = crops[grower] * 1000 * len(sample) // sum(grams for grams, _ in sample)
+    return crops[grower] * 1000 * len(sample) // sum(grams for grams, _ in sample), shares
+
+
+def serve(fruit, shares, to_go):
+    """Returns each stage's fruit, its orders and those that end it, and then each order's trays."""
     trays_per_fruit = {order: Fraction(shares[size, grade], PER_TRAY[size])
                        for order, (size, grade, _) in orders.items()}
 
-    left, got, seconds, belt_rates = fruit, Counter(), 0, []  # `got` includes part trays.
-    for stage in text.split("\nStage ")[1:]:
-        belt_rate = check_stage(stage, shares)
+    left, got, stages = fruit, Counter(), []  # `got` includes part trays.
+    while left:
         serving = {}
         for order, (size, grade, _) in orders.items():
             at_most = min(to_go[order], int(got[order] + left * trays_per_fruit[order]))
             is_free = (size, grade) not in serving.values()
             if at_most > got[order] and is_free and can_seat([*serving.values(), (size, grade)]):
                 serving[order] = size, grade
-        assert {row[3] for row in rows_of(stage, "T") if row[1] != "idle"} == set(serving), stage
 
         span = min([left, *(math.ceil((to_go[order] - got[order]) / trays_per_fruit[order])
                             for order in serving)])
         got.update({order: span * trays_per_fruit[order] for order in serving})
         left -= span
+        full = [order for order in serving if got[order] >= to_go[order]]
+        stages.append((span, set(serving), full if left else []))
+    return stages, got
+
+
+def short_at_low_shares():
+    to_go = {order: trays for order, (_, _, trays) in orders.items()}
+    for grower, sample in samples.items():
+        fruit, shares = estimate(grower)
+        lows = {kind: low_and_high(share, len(sample))[0] for kind, share in shares.items()}
+        _, got = serve(fruit, Counter(lows), to_go)
+        to_go = {order: trays - int(got[order]) for order, trays in to_go.items()}
+    return to_go
+
+
+def check_crop(grower, text, to_go):
+    """Runs the crop through its printed stages, and takes the trays that it packs off `to_go`."""
+    fruit, shares = estimate(grower)
+    sample_size = len(samples[grower])
+    if MARGIN:
+        for (size, grade), share in shares.items():
+            low, high = (f"{float(end):.1%}" for end in low_and_high(share, sample_size))
+            assert re.search(rf"^{size} +{grade} .*% +{low} +{high} ", text, re.M), (grower, size)
+
+    spans, got = serve(fruit, shares, to_go)
+    seconds, belt_rates = 0, []
+    for stage, (span, serving, full) in zip(text.split("\nStage ")[1:], spans, strict=True):
+        belt_rate = check_stage(stage, shares, sample_size)
+        assert {row[3] for row in rows_of(stage, "T") if row[1] != "idle"} == serving, stage
+
         took = Fraction(span * 60, belt_rate)
         heading = stage.splitlines()[0]
-        full = [order for order in serving if got[order] >= to_go[order]]
         assert span > 0 and f": {time_text(took)}, until " in heading, stage
-        assert re.findall(r"O\d+", heading) == (full if left else []), stage
+        assert re.findall(r"O\d+", heading) == full, stage
         seconds += took
         belt_rates.append(belt_rate)
 
-    assert left == 0 and f"about {fruit:,} fruit, in {time_text(seconds)}\n" in text, grower
+    assert f"about {fruit:,} fruit, in {time_text(seconds)}\n" in text, grower
     assert f"\nBottleneck at {min(belt_rates)}: " in text, grower
 
     expected, in_trays = [], Counter()
@@ -171,9 +227,9 @@ def check_changes(stages):
     """Checks what each stage says about switches, moves and spare packers."""
     before = None
     for stage in stages:
-        rows = rows_of(stage, "T")
+        rows = outlets_of(stage, "T")
         assert [row[0] for row in rows] == list(tables), stage
-        now = {row[0]: (f"size {row[1]} grade {row[2]}", row[6].replace("*", "").split(", "))
+        now = {row[0]: (f"size {row[1]} grade {row[2]}", row[7].replace("*", "").split(", "))
                for row in rows if row[1] != "idle"}
         for name, *cells in rows:
             old_kind, old_crew = (now if before is None else before).get(name, (None, []))
@@ -183,7 +239,7 @@ def check_changes(stages):
             kind, crew = now[name]
             marked = ", ".join(packer + "*" * (packer not in old_crew) for packer in crew)
             switch = [] if old_kind == kind else [f"from {old_kind}" if old_kind else "opens"]
-            assert cells[5:] == [marked, *switch], (name, stage)
+            assert cells[6:] == [marked, *switch], (name, stage)
 
         spare = [packer for packer in packers if all(packer not in crew for _, crew in now.values())]
         assert re.findall(r"^Spare packers: (.*)", stage, re.M) == [", ".join(spare)] * bool(spare)
@@ -191,7 +247,8 @@ def check_changes(stages):
 
 
 write_day()
-plan = subprocess.check_output([os.environ["PROGRAM"], "day"], text=True)
+options = ["--margin", MARGIN] if MARGIN else []
+plan = subprocess.check_output([os.environ["PROGRAM"], "day", *options], text=True)
 _, *crop_texts, summary = re.split(r"^== .* ==$", plan, flags=re.M)
 assert len(crop_texts) == len(crops)
 to_go = {order: trays for order, (_, _, trays) in orders.items()}
@@ -204,3 +261,7 @@ for order, size, grade, *counts in rows_of(summary, "O"):
     ordered, given, short = (int(count.replace(",", "")) for count in counts[:3])
     assert (size, grade, ordered) == orders[order] and ordered == given + short, order
     assert short == to_go[order] >= 0, order
+
+if MARGIN:
+    at_risk = [max(short - to_go[order], 0) for order, short in short_at_low_shares().items()]
+    assert any(at_risk) and [row[6] for row in rows_of(summary, "O")] == [f"{n:,}" for n in at_risk]
