@@ -19,6 +19,8 @@ pub spec fn share(mix: Mix, lanes: [Lane], to: Destination) -> Int {
 
 // The sampled fruit of the kinds that have a lane. A kind that has several is counted once.
 pub spec fn at_tables(mix: Mix, lanes: [Lane]) -> Int {
+  claim result >= 0
+
   last = lanes.last() else return 0
   others = lanes[..lanes.size - 1]
   is_counted = any lane in others { lane.kind == last.kind }
@@ -39,6 +41,8 @@ pub fn sampled(mix: Mix, lanes: [Lane], to: Destination) -> Int {
 // A destination is allowed this many of every `out_of` fruit. That's its high share if there's a
 // margin, and otherwise its sampled share.
 spec fn allowed(mix: Mix, lanes: [Lane], to: Destination, margin: Margin?) -> Int {
+  claim result * mix.total >= share(mix, lanes, to) * out_of(mix, margin)
+
   count = share(mix, lanes, to)
   if margin is some(given) { first_far_above(given, count, mix.total) } else { count }
 }
@@ -107,6 +111,13 @@ fn Pace.slowed_for(
   to: Destination,
   margin: Margin?,
 ) -> Pace {
+  proved require total_rate(line, lanes, to) > 0
+  claim not floods(line, mix, lanes, to, result.belt_rate, margin)
+  claim result == self
+    or result.belt_rate < @belt_rate
+      and result.bottleneck == :outlets(to)
+      and floods(line, mix, lanes, to, result.belt_rate + 1, margin)
+
   peak = peak_share(margin, sampled(mix, lanes, to), mix.total)
   limit = rate_limit(@belt_rate, capacity(line, lanes, to), peak.count, peak.total)
   if limit < @belt_rate { Pace { belt_rate: limit, bottleneck: :outlets(to) } } else { self }
@@ -158,6 +169,22 @@ pub fn flow(
   numerator = i128(belt_rate) * group.count * rate
   denominator = i128(group.total) * capacity(line, lanes, to)
   Int(numerator.div_round(denominator, :ceiling) else panic("the denominator is positive"))
+}
+
+pub proof fn flow_is_within_peak(
+  flow: Int,
+  peak: Int,
+  line: Line,
+  mix: Mix,
+  lanes: [Lane],
+  to: Destination,
+  belt_rate: Rate,
+  rate: Rate,
+  margin: Margin?,
+) {
+  require is_flow_rounded_up(flow, line, mix, lanes, to, belt_rate, rate, none)
+  require is_flow_rounded_up(peak, line, mix, lanes, to, belt_rate, rate, margin)
+  claim flow <= peak
 }
 
 // Adding up by lanes, as the claims do, agrees with adding up by kinds, as the planner does.

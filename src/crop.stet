@@ -82,7 +82,17 @@ pub fn Mix.at_low_shares(self, margin: Margin) -> Mix {
   }
 
   var counts = Map<Kind, Size>()
-  for kind, count in @counts { counts[kind] = low_share(margin, count, @total) }
+  kinds = @kinds()
+  for done, kind in kinds {
+    invariant counts.values().sum() * @total <= 1000 * kinds[..done].sum(other => @count(other))
+    invariant every other: Kind {
+      (counts.get(other) else 0)
+        == if kinds[..done].has(other) { last_far_below(margin, @count(other), @total) } else { 0 }
+    }
+
+    counts[kind] = low_share(margin, @count(kind), @total)
+  }
+
   Mix { total: 1000, counts }
 }
 

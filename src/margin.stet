@@ -15,17 +15,25 @@ spec fn is_far_enough(p: Int, z: Int, count: Int, n: Int) -> Bool {
   100 * 100 * (p * n - 1000 * count) * (p * n - 1000 * count) >= z * z * p * (1000 - p) * n
 }
 
+spec fn is_far_above(p: Int, margin: Margin, count: Int, total: Int) -> Bool {
+  p * total > 1000 * count and is_far_enough(p, margin.units, count, total)
+}
+
+spec fn is_far_below(p: Int, margin: Margin, count: Int, total: Int) -> Bool {
+  p * total < 1000 * count and is_far_enough(p, margin.units, count, total)
+}
+
 // The claims go by these two, and the planner by `high_share` and `low_share`.
 pub spec fn first_far_above(margin: Margin, count: Int, total: Int) -> Int {
-  range_list(0, 1001).find_where(p => {
-    p * total > 1000 * count and is_far_enough(p, margin.units, count, total)
-  }) else 1000
+  claim if count <= total { result * total >= 1000 * count }
+
+  range_list(0, 1001).find_where(p => is_far_above(p, margin, count, total)) else 1000
 }
 
 pub spec fn last_far_below(margin: Margin, count: Int, total: Int) -> Int {
-  range_list(0, 1001).find_last_where(p => {
-    p * total < 1000 * count and is_far_enough(p, margin.units, count, total)
-  }) else 0
+  claim if count == 0 and total > 0 { result == 0 }
+
+  range_list(0, 1001).find_last_where(p => is_far_below(p, margin, count, total)) else 0
 }
 
 // The share of the belt that a group's outlets have to be able to take.
@@ -37,10 +45,16 @@ pub fn peak_share(margin: Margin?, count: Size, total: Size) -> Share {
 // The most of a crop that's allowed for, if `count` of its `total` sampled fruit are in a group.
 pub fn high_share(margin: Margin, count: Size, total: Size) -> Thousandths {
   require count <= total, total > 0
-  claim result == first_far_above(margin, count, total)
+  claim result == first_far_above(margin, count, total) by {
+    prove range_list(0, 1001)[result] == result
+    prove result == 1000 or is_far_above(result, margin, count, total)
+  }
+
   claim result * total >= 1000 * count
 
   for share in 1000 * count / total + 1..1000 {
+    invariant every p in 0..share { not is_far_above(p, margin, count, total) }
+
     if is_ruled_out(share, margin, count, total) { return share }
   }
 
@@ -50,10 +64,16 @@ pub fn high_share(margin: Margin, count: Size, total: Size) -> Thousandths {
 // The least of it that's counted on.
 pub fn low_share(margin: Margin, count: Size, total: Size) -> Thousandths {
   require count <= total, total > 0
-  claim result == last_far_below(margin, count, total)
+  claim result == last_far_below(margin, count, total) by {
+    prove range_list(0, 1001)[result] == result
+    prove result == 0 or is_far_below(result, margin, count, total)
+  }
+
   claim result * total <= 1000 * count
 
   for share in reverse 1..(1000 * count).ceil_div(total) {
+    invariant every p in share..1001 { not is_far_below(p, margin, count, total) }
+
     if is_ruled_out(share, margin, count, total) { return share }
   }
 

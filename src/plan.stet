@@ -40,8 +40,13 @@ pub spec fn Stage.is_sound(self, line: Line, mix: Mix, margin: Margin?) -> Bool 
     and @pace.is_at_its_limit(line, mix, @lanes, margin)
     and @are_right_flows(@lane_flows, @bin_flows, line, mix, none)
     and @are_right_flows(@lane_peaks, @bin_peaks, line, mix, margin)
-    and (every at in 0..@lanes.size { @lane_flows[at] <= @lane_peaks[at] })
-    and (every at in 0..line.bins.size { @bin_flows[at] <= @bin_peaks[at] })
+}
+
+pub spec fn Stage.has_no_flow_above_its_peak(self) -> Bool {
+  @lane_flows.size == @lane_peaks.size
+    and (every at, flow in @lane_flows { flow <= @lane_peaks[at] })
+    and @bin_flows.size == @bin_peaks.size
+    and (every at, flow in @bin_flows { flow <= @bin_peaks[at] })
 }
 
 spec fn Stage.are_right_flows(
@@ -131,7 +136,9 @@ pub fn plan_day(line: Line, crops: [Crop], orders: [Order], margin: Margin? = no
   }
 
   claim every planned in result.crops {
-    every stage in planned.stages { stage.carries_the_belt() }
+    every stage in planned.stages {
+      stage.carries_the_belt() and stage.has_no_flow_above_its_peak()
+    }
   }
 
   claim every planned in result.crops {
@@ -196,8 +203,14 @@ pub fn plan_day(line: Line, crops: [Crop], orders: [Order], margin: Margin? = no
 
 // What's left of each order after a day on which every kind is at its low share.
 fn open_at_low_shares(line: Line, crops: [Crop], orders: [Order], margin: Margin) -> List<Order> {
+  claim result.size == orders.size
+  claim every at in 0..orders.size { result[at].trays <= orders[at].trays }
+
   var still_open = copy orders
   for crop in crops {
+    invariant still_open.size == orders.size
+    invariant every at in 0..orders.size { still_open[at].trays <= orders[at].trays }
+
     lean = Crop { ..crop, mix: crop.mix.at_low_shares(margin) }
     still_open =
       schedule.schedule(line, lean, still_open).fillings.map(filling => filling.remainder())
@@ -226,6 +239,7 @@ fn plan_crop(
   claim schedule.fit_in(result.fillings, result.crop)
   claim every stage in result.stages { stage.is_sound(line, result.crop.mix, margin) }
   claim every stage in result.stages { stage.carries_the_belt() and stage.packs_for(orders) }
+  claim every stage in result.stages { stage.has_no_flow_above_its_peak() }
   claim result.runs_the_crop() and result.earns_its_trays(orders)
   claim result.passes_over_no_order(line)
 
@@ -255,6 +269,7 @@ fn Stage.new(line: Line, mix: Mix, span: Span, lanes: [Lane], margin: Margin?) -
   claim result.span == span and result.lanes == lanes
   claim result.is_sound(line, mix, margin)
   claim result.carries_the_belt() by { carries_the_belt(result, line, mix) }
+  claim result.has_no_flow_above_its_peak() by { flows_are_within_peaks(result, line, mix, margin) }
 
   pace = belt.pace(line, mix, lanes, margin)
   (lane_flows, bin_flows) = flows(line, mix, lanes, pace.belt_rate, none)

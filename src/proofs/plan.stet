@@ -1,4 +1,4 @@
-// Why a sound stage's outlets carry the whole belt.
+// Why a sound stage's outlets carry the whole belt, and none has a flow above its peak.
 part of plan
 
 spec fn Stage.has_right_flows(self, line: Line, mix: Mix) -> Bool {
@@ -97,6 +97,40 @@ proof fn bins_carry_their_share(stage: Stage, line: Line, mix: Mix, count: Int) 
       :bins,
       line.bins[count - 1].rate,
       none,
+    )
+  }
+}
+
+proof fn flows_are_within_peaks(stage: Stage, line: Line, mix: Mix, margin: Margin?) {
+  require stage.is_sound(line, mix, margin)
+  claim stage.has_no_flow_above_its_peak()
+
+  (lanes, belt_rate) = (stage.lanes, stage.pace.belt_rate)
+  prove every at in 0..lanes.size { stage.lane_flows[at] <= stage.lane_peaks[at] } by {
+    belt.flow_is_within_peak(
+      stage.lane_flows[at],
+      stage.lane_peaks[at],
+      line,
+      mix,
+      lanes,
+      :tables(lanes[at].kind),
+      belt_rate,
+      lanes[at].rate,
+      margin,
+    )
+  }
+
+  prove every at in 0..line.bins.size { stage.bin_flows[at] <= stage.bin_peaks[at] } by {
+    belt.flow_is_within_peak(
+      stage.bin_flows[at],
+      stage.bin_peaks[at],
+      line,
+      mix,
+      lanes,
+      :bins,
+      belt_rate,
+      line.bins[at].rate,
+      margin,
     )
   }
 }
