@@ -171,6 +171,30 @@ pub fn flow(
   Int(numerator.div_round(denominator, :ceiling) else panic("the denominator is positive"))
 }
 
+// Say that `count` of every `total` fruit really go to the bins, or to tables that are in use. If
+// that's no more than the high share, an outlet there with this `rate` gets no more than its rate.
+pub proof fn no_outlet_floods_within_the_margin(
+  line: Line,
+  mix: Mix,
+  lanes: [Lane],
+  belt_rate: Rate,
+  margin: Margin,
+  to: Destination,
+  rate: Rate,
+  count: Size,
+  total: Size,
+) {
+  require is_safe(line, mix, lanes, belt_rate, margin)
+  require to == :bins or any lane in lanes { to == :tables(lane.kind) }
+  require count * 1000 <= first_far_above(margin, share(mix, lanes, to), mix.total) * total
+  claim belt_rate * count * rate <= rate * total * total_rate(line, lanes, to)
+
+  high = first_far_above(margin, share(mix, lanes, to), mix.total)
+  prove belt_rate * high <= total_rate(line, lanes, to) * 1000
+  prove belt_rate * count * 1000 <= belt_rate * high * total
+  prove belt_rate * count <= total * total_rate(line, lanes, to)
+}
+
 pub proof fn flow_is_within_peak(
   flow: Int,
   peak: Int,

@@ -165,6 +165,23 @@ pub fn plan_day(line: Line, crops: [Crop], orders: [Order], margin: Margin? = no
 
   claim result.margin == margin and result.at_risk.size == orders.size
   claim every at in 0..orders.size { 0 <= result.at_risk[at] <= trays_for(result.crops, at) }
+  claim if margin is some(given) {
+    lean = open_at_low_shares(line, crops, orders, given)
+    every at in 0..orders.size {
+      result.at_risk[at]
+        == max(trays_for(result.crops, at) - (orders[at].trays - lean[at].trays), 0)
+    }
+  }
+
+  // A crop's trays are those of its schedule, which knows nothing of the margin.
+  claim every done, planned in result.crops {
+    planned.fillings
+      == schedule.schedule(
+        line,
+        crops[done],
+        planned.fillings.map(filling => filling.order),
+      ).fillings
+  }
 
   var plans = List<CropPlan>(), still_open = copy orders, previous = List<Lane>()
   for done, crop in crops {
@@ -185,6 +202,14 @@ pub fn plan_day(line: Line, crops: [Crop], orders: [Order], margin: Margin? = no
     }
 
     invariant every i in 0..plans.size { plans[i].follows(plans[..i], orders) }
+    invariant every i, planned in plans {
+      planned.fillings
+        == schedule.schedule(
+          line,
+          crops[i],
+          planned.fillings.map(filling => filling.order),
+        ).fillings
+    }
 
     planned = plan_crop(line, crop, still_open, margin, edit previous)
     still_open = planned.fillings.map(filling => filling.remainder())
@@ -199,6 +224,22 @@ pub fn plan_day(line: Line, crops: [Crop], orders: [Order], margin: Margin? = no
 
   at_risk = List.filled_by(orders.size, at => Trays(max(lean[at].trays - still_open[at].trays, 0)))
   Plan { margin, crops: plans, still_open, at_risk }
+}
+
+// This is never run. Its claim compares a day's plan with a margin to the one without.
+pub fn a_margin_changes_no_trays(
+  line: Line,
+  crops: [Crop],
+  orders: [Order],
+  margin: Margin,
+) -> Bool {
+  claim result
+
+  roomy = plan_day(line, crops, orders, margin)
+  plain = plan_day(line, crops, orders)
+  proof pack_alike(roomy.crops, plain.crops, orders, crops.size)
+  roomy.crops.map(planned => planned.fillings) == plain.crops.map(planned => planned.fillings)
+    and roomy.still_open == plain.still_open
 }
 
 // What's left of each order after a day on which every kind is at its low share.
@@ -242,6 +283,8 @@ fn plan_crop(
   claim every stage in result.stages { stage.has_no_flow_above_its_peak() }
   claim result.runs_the_crop() and result.earns_its_trays(orders)
   claim result.passes_over_no_order(line)
+  claim result.fillings
+    == schedule.schedule(line, crop, result.fillings.map(filling => filling.order)).fillings
 
   scheduled = schedule.schedule(line, crop, orders)
   var stages = List<Stage>()

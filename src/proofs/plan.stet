@@ -1,4 +1,5 @@
-// Why a sound stage's outlets carry the whole belt, and none has a flow above its peak.
+// Why a sound stage's outlets carry the whole belt, why none has a flow above its peak, and why a
+// margin changes no trays.
 part of plan
 
 spec fn Stage.has_right_flows(self, line: Line, mix: Mix) -> Bool {
@@ -132,5 +133,28 @@ proof fn flows_are_within_peaks(stage: Stage, line: Line, mix: Mix, margin: Marg
       line.bins[at].rate,
       margin,
     )
+  }
+}
+
+// If two days pack alike from each crop that they start alike, they pack alike throughout.
+proof fn pack_alike(a: [CropPlan], b: [CropPlan], orders: [Order], count: Int) {
+  require a.size == b.size, 0 <= count <= a.size
+  require every i in 0..a.size {
+    a[i].follows(a[..i], orders) and b[i].follows(b[..i], orders)
+  }
+
+  require every i in 0..a.size {
+    if a[i].fillings.map(filling => filling.order) == b[i].fillings.map(filling => filling.order) {
+      a[i].fillings == b[i].fillings
+    }
+  }
+
+  claim every i in 0..count { a[i].fillings == b[i].fillings }
+  claim every at in 0..orders.size { trays_for(a[..count], at) == trays_for(b[..count], at) }
+
+  if count > 0 {
+    pack_alike(a, b, orders, count - 1)
+    prove a[count - 1].fillings.map(filling => filling.order)
+      == b[count - 1].fillings.map(filling => filling.order)
   }
 }
