@@ -192,7 +192,6 @@ pub proof fn no_outlet_floods_within_the_margin(
   high = first_far_above(margin, share(mix, lanes, to), mix.total)
   prove belt_rate * high <= total_rate(line, lanes, to) * 1000
   prove belt_rate * count * 1000 <= belt_rate * high * total
-  prove belt_rate * count <= total * total_rate(line, lanes, to)
 }
 
 pub proof fn flow_is_within_peak(

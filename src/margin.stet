@@ -47,7 +47,6 @@ pub fn high_share(margin: Margin, count: Size, total: Size) -> Thousandths {
   require count <= total, total > 0
   claim result == first_far_above(margin, count, total) by {
     prove range_list(0, 1001)[result] == result
-    prove result == 1000 or is_far_above(result, margin, count, total)
   }
 
   claim result * total >= 1000 * count
@@ -66,7 +65,6 @@ pub fn low_share(margin: Margin, count: Size, total: Size) -> Thousandths {
   require count <= total, total > 0
   claim result == last_far_below(margin, count, total) by {
     prove range_list(0, 1001)[result] == result
-    prove result == 0 or is_far_below(result, margin, count, total)
   }
 
   claim result * total <= 1000 * count

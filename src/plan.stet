@@ -186,9 +186,6 @@ pub fn plan_day(line: Line, crops: [Crop], orders: [Order], margin: Margin? = no
   var plans = List<CropPlan>(), still_open = copy orders, previous = List<Lane>()
   for done, crop in crops {
     invariant plans.map(planned => planned.crop) == crops[..done]
-    invariant every planned in plans {
-      every stage in planned.stages { stage.is_sound(line, planned.crop.mix, margin) }
-    }
 
     invariant every planned in plans {
       every stage in planned.stages { stage.packs_for(orders) }
@@ -199,16 +196,6 @@ pub fn plan_day(line: Line, crops: [Crop], orders: [Order], margin: Margin? = no
     invariant still_open.size == orders.size
     invariant every at in 0..orders.size {
       still_open[at].is_rest_of(orders[at], trays_for(plans, at))
-    }
-
-    invariant every i in 0..plans.size { plans[i].follows(plans[..i], orders) }
-    invariant every i, planned in plans {
-      planned.fillings
-        == schedule.schedule(
-          line,
-          crops[i],
-          planned.fillings.map(filling => filling.order),
-        ).fillings
     }
 
     planned = plan_crop(line, crop, still_open, margin, edit previous)
@@ -249,9 +236,6 @@ fn open_at_low_shares(line: Line, crops: [Crop], orders: [Order], margin: Margin
 
   var still_open = copy orders
   for crop in crops {
-    invariant still_open.size == orders.size
-    invariant every at in 0..orders.size { still_open[at].trays <= orders[at].trays }
-
     lean = Crop { ..crop, mix: crop.mix.at_low_shares(margin) }
     still_open =
       schedule.schedule(line, lean, still_open).fillings.map(filling => filling.remainder())

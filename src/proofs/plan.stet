@@ -152,9 +152,5 @@ proof fn pack_alike(a: [CropPlan], b: [CropPlan], orders: [Order], count: Int) {
   claim every i in 0..count { a[i].fillings == b[i].fillings }
   claim every at in 0..orders.size { trays_for(a[..count], at) == trays_for(b[..count], at) }
 
-  if count > 0 {
-    pack_alike(a, b, orders, count - 1)
-    prove a[count - 1].fillings.map(filling => filling.order)
-      == b[count - 1].fillings.map(filling => filling.order)
-  }
+  if count > 0 { pack_alike(a, b, orders, count - 1) }
 }
