@@ -22,6 +22,19 @@ For each crop, it prints the belt rate, the bottleneck, the mix of fruit, the tr
 
 Flow is the fruit a minute that an outlet gets, rounded up, and Rate is what it can take. A * marks a packer who moves. Fruit that no table is packing goes to the bins.
 
+## A margin for a sample that's off
+A crop is seldom just like its sample, so a table that's planned at its rate may flood. To leave room for that, put `--margin Z` before or after the folder:
+
+    tmp/main example --margin 2
+
+Z is a number of standard errors, above 0 and at most 5, with at most two decimal places. Each kind then has a low and a high share, shown as **Low** and **High** in the crop's mix. If a share s of n sampled fruit is of that kind, they're the nearest multiples p of 0.1% below and above s for which n × (p − s)² ≥ Z² × p × (1 − p). They stop at 0% and 100%. With Z = 2, 20 of 100 fruit give 13.2% and 29.1%. A rare kind gets more room for its size than a common one, and a larger sample needs less.
+
+- The lanes and belt rate are chosen so that each kind's tables can take its high share. The bins have one high share between them, from all of the sampled fruit that go to them, even if none do.
+- **Peak** is an outlet's flow at that high share, rounded up. Flow and the trays still go by the sampled shares, so a margin changes how long a crop takes, and not what's packed.
+- **At risk** is how many of an order's packed trays it wouldn't get if every kind were at its low share all day.
+
+**A crop can still fall outside the margin,** and then an outlet may flood, or an order lose more than its trays at risk. That's likelier with a small Z, with many kinds, or if the sample wasn't picked at random from the whole crop.
+
 ## The folder
 Copy example/ and edit its five files. Every rate is in whole fruit a minute.
 
@@ -40,7 +53,7 @@ Copy example/ and edit its five files. Every rate is in whole fruit a minute.
 It exits with 1 for a mistake in a file, 2 for a wrong argument or a file that can't be read, 3 if the plan couldn't be written, and 141 if a pipe closed early. It only reads that folder, and follows no link out of it. The files have to be UTF-8. A day of 20 crops and 100 orders, on 40 tables with 60 packers, takes about 5 seconds.
 
 ## What's proved, and what isn't
-Flows and trays are estimates, so all of this takes each crop to be like its sample throughout.
+Flows and trays are estimates, so all of this takes each crop to be like its sample throughout, except where it speaks of a margin.
 
 **Proved,** of any plan that's made, for every line, crop and list of orders:
 - In every stage, no kind's tables get more fruit than they and their packers can pack, the bins get no more than they can take, and no outlet's planned flow is above its rate. The belt is never above its top rate.
@@ -55,6 +68,13 @@ Flows and trays are estimates, so all of this takes each crop to be like its sam
 - An order's trays from a crop are just the whole ones that its kind's fruit makes in the stages that serve it. It keeps its kind and its size's tray count all day, never gets more than it asked for, and is short by exactly the rest.
 - A crop's trays of each kind can all be filled from that grower's own fruit, so none needs another's.
 
+**Also proved,** with a margin:
+- The low and high shares are exactly those defined above, and the sampled share lies between them.
+- No outlet floods so long as its group's true share is at most its high share. The fastest safe belt rate and the bottleneck go by the high shares.
+- Each peak is the outlet's exact flow at its group's high share, rounded up. A flow is never above its peak, nor a peak above the outlet's rate.
+- Each order gets the same trays from each crop as it does without a margin.
+- An order's trays at risk are those packed less those that it gets on the day of low shares, or else 0, and are never more than were packed. Running that day is only tested.
+
 The proofs start from the line, samples and orders as they were read, and end at the plan before it's printed. They don't say that a seating is found whenever there is one, or that a plan is always made.
 
 **Checked on every run:** that the library which first matches kinds to tables gives each kind a different one. The proof that a served order has a table rests on that. If it didn't, or an index or a number were out of range, the program would stop with no plan.
@@ -62,6 +82,6 @@ The proofs start from the line, samples and orders as they were read, and end at
 **Only tested:**
 - Reading the files, which includes giving each crop its own grower's sample.
 - That a set of kinds is seated, each with a table and a packer, whenever that can be done, and that no table is given to an order that can't get a tray.
-- The printed text and times. test/large.py works these out again from the files, for a large line and a cramped one: the flows, belt rates, orders served, trays, times, switches and moves.
+- The printed text and times. test/large.py works these out again from the files, for a large line and a cramped one, with and without a margin: the low and high shares, flows, peaks, belt rates, orders served, trays, trays at risk, times, switches and moves.
 - That leaving out any one switch or move, or all of a stage's, would slow the belt.
-- How good the layout is, and how few people it moves. The search can miss the best one. In the tests it's within 1% of an exhaustive search on small lines, and uses at least 97% of the packers' speed on large ones.
+- How good the layout is, and how few people it moves. The search can miss the best one. In the tests it's within 1% of an exhaustive search on small lines, and uses at least 97% of the packers' speed on large ones, with or without a margin.
