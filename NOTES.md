@@ -1,7 +1,7 @@
 # Notes
 
 ## Open questions
-None.
+- Is it right that a part tray is written off whenever the grower changes? The ticket on part trays has "the next crop" top one up "wherever that can be done", and doesn't mention growers, but SPEC.md never lets two growers' fruit share a tray. So another grower's crop can't finish it, and as it waits for one crop only, it isn't kept for its own grower's later load either.
 
 ## Rules that must always hold
 1. No table or bin is sent fruit faster than it can take it, and the belt never runs above its top rate.
@@ -9,11 +9,12 @@ None.
 3. A table packs one size and grade at a time, and only one that it's able to. Nobody works at two tables at once, and no table has more packers than places.
 4. Each sampled fruit falls in exactly one size band.
 5. An order counts only whole trays, and never gets more than it asked for.
-6. Different growers' fruit is never mixed in a tray.
+6. Different growers' fruit is never mixed in a tray, so a part tray is only topped up if the very next crop is the same grower's.
 7. Every printed flow is that outlet's exact flow rounded up, and is never above its rate.
-8. An order's trays come only from stages in which a table packs its kind for it, and a crop's stages add up to its fruit.
+8. An order's trays come only from its own part tray and the stages in which a table packs its kind for it, and a crop's stages add up to its fruit.
 9. With a margin, no outlet floods so long as its group's true share is at most its high share. Flow is never above Peak, nor Peak above Rate.
 10. A margin never changes the trays packed, and At risk is between 0 and Packed.
+11. No fruit is counted in two trays.
 
 ## Other rules that a user would notice
 - Fruit that no open order wants goes to the bins. Nothing is packed for stock, and rejects aren't kept apart from surplus fruit. A line has to have a bin.
@@ -22,16 +23,17 @@ None.
 - Without `--margin`, nothing is allowed for a sample that's off, and a table may be planned at exactly its rate. With it, the belt rate, the bottleneck and whether a switch or move is worthwhile all go by the high shares.
 - A margin's decimal places go by its value, so 1.500 is taken as 1.5. If `--margin` is given twice, the last one counts.
 - A crop's number of fruit is its weight over its sample's mean weight, rounded down. A kind that isn't in the sample is expected to have no fruit, and goes to the bins.
-- A kind's fruit goes to one order at a time. When a stage starts, an order gets no table if the rest of the crop can't give it another whole tray.
+- A kind's fruit goes to one order at a time. When a stage starts, an order gets no table if its part tray and the rest of the crop can't give it another whole tray, even if the grower's next load could finish one.
+- A part tray doesn't move an order up the list. If the order waits too long to finish it, it's written off.
 - Tables only switch when an order fills or the crop changes, so an order keeps its table after its last whole tray from a crop, even if another is waiting.
 - The next order of a kind starts from nothing, and doesn't inherit the part of a fruit that's left when one fills.
 - A kind's tables share its fruit in proportion to their rates, and so do the bins. An outlet that gets no fruit shows a flow of 0, and one that gets any shows at least 1. The printed flows may add up to more than the belt rate.
-- Part trays of one kind and one crop are taken to be combined across tables. What's left is reported as loose fruit, and isn't carried to the next crop.
+- Part trays of one kind and one crop are taken to be combined across tables. What's left is reported as loose fruit, whether it's then topped up or written off.
 - A stage's or a crop's time is the exact one, rounded once: to the nearest minute, or up to whole seconds if it's under a minute. So the stages' printed times may not add up to the crop's.
 - Switches and changes of grower take no time in the plan.
 - A table is switched or a packer moved only if that's needed, or speeds up the belt: changing everything has to gain about 5%, and each change its share of that. Packers who wouldn't speed it up by that share may be left spare, even in the day's first stage.
 - A crop's bottleneck is that of its slowest stage. If the belt's top rate ties with an outlet, the belt is named. Of outlets that tie, only one group is named: the bins, or else the kind whose table is listed first.
 - An order that can't be filled is reported as short, and isn't an error.
 - The same files always give the same plan.
-- Names have to match exactly, apart from spaces around a CSV cell. A grower has one row in crops.csv, so two crops from one grower need two names.
+- Names have to match exactly, apart from spaces around a CSV cell. Rows of crops.csv with the same name are one grower's loads, and each has to weigh at least one fruit.
 - So that the arithmetic is exact, weights have at most three decimal places. Rates, a fruit's grams and the fruit in a tray go up to a million, and a crop's kilograms and an order's trays up to a billion.
