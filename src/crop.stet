@@ -1,4 +1,4 @@
-// One grower's crop, and what its sample says about the fruit in it.
+// A crop is one load from one grower. The grower's sample says what fruit is in it.
 import ./bands { Bands, Grams }
 import ./margin { Margin, last_far_below, low_share }
 

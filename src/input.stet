@@ -139,10 +139,14 @@ data SampleRow { grower: Text, grams: Grams, grade: Text }
 CropRow is csv.Csv
 SampleRow is csv.Csv
 
+// A grower has a row for each load, and each uses the whole of that grower's sample.
 pub fn read_crops(line: Line, crops_csv: Str, samples_csv: Str) -> List<Crop> {
   crop_rows = rows<CropRow>(:crops, crops_csv)
   var growers = Set<Text>()
-  for (place, row) in crop_rows { add_name(place, "grower", row.grower, edit growers) }
+  for (place, row) in crop_rows {
+    if row.grower.is_blank() { fail place.mistake("every grower needs a name") }
+    growers.add(row.grower)
+  }
 
   samples = read_samples(line, growers, samples_csv)
   var crops = List<Crop>()

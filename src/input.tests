@@ -108,11 +108,17 @@ test "each crop gets its own grower's fruit, wherever it's listed" {
     == ["Hill 100 1", "Vale 200 2"]
 }
 
+test "a grower's loads, together or apart, are crops that each use the whole sample" {
+  crops = crops_from("Vale,10\nVale,5\nHill,10\nVale,1\n", "Vale,40,2\nHill,100,1\nVale,60,1\n")
+  expect crops.map(crop => "{crop.grower} {crop.fruit} {crop.mix.total}")
+    == ["Vale 200 2", "Vale 100 2", "Hill 100 1", "Vale 20 2"]
+}
+
 test "crops and samples have to match, and to weigh something" {
   expect crops_problem("Hill,10", "") == `crops.csv, line 2: samples.csv has no fruit from "Hill"`
   expect crops_problem("Hill,10", "Hil,100,1")
     == `samples.csv, line 2: crops.csv has no grower called "Hil"`
-  expect crops_problem("Hill,10\nHill,20", "") == `crops.csv, line 3: grower "Hill" is listed twice`
+  expect crops_problem("Hill,10\n ,20", "") == "crops.csv, line 3: every grower needs a name"
   expect crops_problem("Hill,10", "Hill,100,3")
     == `samples.csv, line 2: the line has no grade called "3"`
   expect crops_problem("Hill,10", "Hill,0,1") == "samples.csv, line 2: grams must be more than 0"
@@ -120,4 +126,6 @@ test "crops and samples have to match, and to weigh something" {
   expect crops_problem("Hill,0", "Hill,100,1").starts_with("crops.csv, line 2: kilograms must")
   expect crops_problem("Hill,0.05", "Hill,100,1")
     == "crops.csv, line 2: the crop weighs less than one of its fruit"
+  expect crops_problem("Hill,10\nHill,0.05", "Hill,100,1")
+    == "crops.csv, line 3: the crop weighs less than one of its fruit"
 }
