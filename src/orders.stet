@@ -4,10 +4,15 @@ import ./crop { Kind, Mix }
 
 pub type Trays = Int where 0 <= it <= 1_000_000_000
 
-// `trays` is how many it still needs.
-pub data Order { name: Text, kind: Kind, per_tray: PerTray, trays: Trays }
+pub data Order {
+  name: Text,
+  kind: Kind,
+  per_tray: PerTray,
+  trays: Trays,       // how many it still needs
+  carried: Size = 0,  // the fruit in its part tray, from the crop before
+} where carried < per_tray, carried == 0 or trays > 0
 
-// Whether this is the `given` order, and differs only in needing `packed` fewer trays.
+// Whether this is the `given` order, with `packed` fewer trays to go, whatever its part tray holds.
 pub spec fn Order.is_rest_of(self, given: Order, packed: Int) -> Bool {
   @name == given.name
     and @kind == given.kind
@@ -29,8 +34,7 @@ pub spec fn Order.could_gain_a_tray(
     < min(@trays, (passed + fruit_left) * sampled / total / @per_tray)
 }
 
-// An order's progress in one crop. Each crop starts its own from nothing, and only whole trays are
-// carried on to the next, which is what keeps two growers' fruit out of one tray.
+// An order's progress in one crop, which starts from the fruit that it carried in.
 pub type Filling {
   pub readonly order: Order,
   pub readonly sampled: Size,  // how many of the sample are of the order's kind
@@ -53,8 +57,9 @@ pub spec fn Filling.fruit(self) -> Int { @passed * @sampled / @sample_size }
 fn Filling.fruit_after(self, more: Size) -> Size {
   claim result * @sample_size <= (@passed + more) * @sampled < (result + 1) * @sample_size
 
-  (@passed + more).mul_div(@sampled, @sample_size, :floor)
+  from_belt = (@passed + more).mul_div(@sampled, @sample_size, :floor)
     else panic("a share is no more than the whole")
+  @order.carried + from_belt
 }
 
 pub fn Filling.trays(self) -> Trays {
@@ -77,11 +82,13 @@ pub fn Filling.loose_fruit(self) -> Size {
   @fruit_after(0) % @order.per_tray
 }
 
-// What's left of the order for the next crop.
-pub fn Filling.remainder(self) -> Order {
+// What's left of the order for the next crop. A part tray waits for one crop only, so if this one
+// finished no tray, the loose fruit is written off.
+pub fn Filling.remainder(self, can_be_topped_up: Bool = false) -> Order {
   claim result.is_rest_of(@order, @trays())
 
-  Order { ..@order, trays: @order.trays - @trays() }
+  carried = if can_be_topped_up and @trays() > 0 { @loose_fruit() } else { 0 }
+  Order { ..@order, trays: @order.trays - @trays(), carried }
 }
 
 pub fn Filling.is_full(self) -> Bool { @trays() == @order.trays }
@@ -109,7 +116,8 @@ pub fn Filling.fruit_until_full(self, fruit_left: Size) -> Size {
   needed = @order.trays * @order.per_tray
   if @fruit_after(fruit_left) < needed { return fruit_left }
 
-  all_told = needed.mul_div(@sample_size, @sampled, :ceiling) else panic("it fills in time")
+  all_told = (needed - @order.carried).mul_div(@sample_size, @sampled, :ceiling)
+    else panic("it fills in time")
   all_told - @passed
 }
 

@@ -22,3 +22,10 @@ test "an order has nothing to gain from less than a tray, or once it's full" {
   expect not two_trays().after(47).can_gain_a_tray(1000)
   expect not Filling(two_trays().order, fixtures.mix([0, 1])).can_gain_a_tray(1000)
 }
+
+test "carried fruit counts toward the next tray, and toward being full" {
+  filling = Filling(Order { ..two_trays().order, carried: 7 }, fixtures.mix([3, 4]))
+  expect filling.can_gain_a_tray(7) and not filling.can_gain_a_tray(6)
+  expect filling.fruit_until_full(1000) == 31 and not filling.after(30).is_full()
+  expect filling.after(31).is_full() and filling.after(31).loose_fruit() == 0
+}

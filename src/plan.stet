@@ -199,7 +199,7 @@ pub fn plan_day(line: Line, crops: [Crop], orders: [Order], margin: Margin? = no
     }
 
     planned = plan_crop(line, crop, still_open, margin, edit previous)
-    still_open = planned.fillings.map(filling => filling.remainder())
+    still_open = open_after(crops, done, planned.fillings)
     plans.push(planned)
   }
 
@@ -235,13 +235,19 @@ fn open_at_low_shares(line: Line, crops: [Crop], orders: [Order], margin: Margin
   claim every at in 0..orders.size { result[at].trays <= orders[at].trays }
 
   var still_open = copy orders
-  for crop in crops {
+  for done, crop in crops {
     lean = Crop { ..crop, mix: crop.mix.at_low_shares(margin) }
-    still_open =
-      schedule.schedule(line, lean, still_open).fillings.map(filling => filling.remainder())
+    still_open = open_after(crops, done, schedule.schedule(line, lean, still_open).fillings)
   }
 
   still_open
+}
+
+// The orders as the crop at `done` leaves them. Two growers' fruit never shares a tray, so they
+// keep their part trays only if the next crop is the same grower's.
+fn open_after(crops: [Crop], done: Size, fillings: [Filling]) -> List<Order> {
+  is_same_grower = crops.get(done + 1) is some(next) and next.grower == crops[done].grower
+  fillings.map(filling => filling.remainder(can_be_topped_up: is_same_grower))
 }
 
 pub spec fn trays_for(plans: [CropPlan], order: Int) -> Int {

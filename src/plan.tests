@@ -7,8 +7,8 @@ fn four_tables() -> Line {
   fixtures.line(tables, [50, 50, 50, 50])
 }
 
-fn crop(fruit: Size, counts: [Int]) -> Crop {
-  Crop { grower: "G", kilograms: 1, fruit, mix: fixtures.mix(counts) }
+fn crop(fruit: Size, counts: [Int], grower: Str = "G") -> Crop {
+  Crop { grower, kilograms: 1, fruit, mix: fixtures.mix(counts) }
 }
 
 fn order(size: Str, trays: Trays) -> Order {
@@ -32,13 +32,43 @@ test "with a margin, the belt slows, and each flow keeps its sampled share" {
 }
 
 test "two growers' part trays don't add up to a whole one" {
-  plan = plan_day(four_tables(), [crop(19, [1]), crop(19, [1])], [order("A", 3)])
+  plan = plan_day(four_tables(), [crop(19, [1]), crop(19, [1], "H")], [order("A", 3)])
   expect plan.crops.all(planned => planned.fillings[0].trays() == 1)
   expect plan.still_open == [order("A", 1)]
 }
 
+// The order's trays and loose fruit from each crop.
+fn Plan.packed_for(self, order: Size) -> List<(Int, Int)> {
+  fillings = @crops.map(planned => planned.fillings[order])
+  fillings.map(filling => (Int(filling.trays()), Int(filling.loose_fruit())))
+}
+
+test "a grower's next load tops up a part tray, and leaves one in its turn" {
+  plan = plan_day(four_tables(), [crop(19, [1]), crop(19, [1]), crop(2, [1])], [order("A", 9)])
+  expect plan.packed_for(0) == [(1, 9), (2, 8), (1, 0)]
+}
+
+test "a part tray that the next load doesn't finish is written off" {
+  plan = plan_day(four_tables(), [crop(15, [1]), crop(4, [1]), crop(15, [1])], [order("A", 9)])
+  expect plan.packed_for(0)[2] == (1, 5) and plan.still_open == [order("A", 7)]
+}
+
+test "a part tray isn't kept through another grower's crop, even one with none of its kind" {
+  crops = [crop(19, [1]), crop(50, [0, 1], "H"), crop(19, [1])]
+  expect plan_day(four_tables(), crops, [order("A", 9)]).packed_for(0) == [(1, 9), (0, 0), (1, 9)]
+}
+
+// The first load has no size A. In the second, that order has the only table for 40 fruit.
+test "an order with a part tray still waits for those above it" {
+  line = fixtures.line(four_tables().tables[..1], [50])
+  (fruit, trays) = each((41, 0), (42, 1))
+  plan = plan_day(line, [crop(19, [0, 1]), crop(fruit, [1, 1])], [order("A", 2), order("B", 9)])
+  expect plan.crops[1].stages[0].span == Span { fruit: 40, serving: [0] }
+  expect plan.crops[1].fillings[1].trays() == trays
+}
+
 test "an order that's carried through three crops keeps its kind and its size of tray" {
-  crops = [crop(50, [1, 1]), crop(100, [1, 3]), crop(1000, [1, 1])]
+  crops = [crop(50, [1, 1]), crop(100, [1, 3], "H"), crop(1000, [1, 1], "I")]
   plan = plan_day(four_tables(), crops, [order("B", 20), order("A", 99)])
   expect plan.crops.map(planned => Int(planned.fillings[0].trays())) == [2, 7, 11]
   expect plan.still_open == [order("B", 0), order("A", 45)]
@@ -70,6 +100,14 @@ test "an order that a later crop would make up is safe, and the one below it bea
     == [0, 14]
 }
 
+// Each crop has 24 fruit of size A, or 15 at the low share.
+test "the day of low shares has its own part trays, and keeps growers apart too" {
+  (grower, at_risk) = each(("G", 1), ("H", 2))
+  crops = [crop(120, [20, 80]), crop(120, [20, 80], grower)]
+  plan = plan_day(four_tables(), crops, [order("A", 9)], margin: 2)
+  expect plan.still_open == [order("A", 5)] and plan.at_risk[0] == at_risk
+}
+
 test "an order that would get more at the low shares has none at risk" {
   line = fixtures.line(four_tables().tables[..1], [50])
   plan = plan_day(line, [crop(60, [20, 80])], [order("A", 2), order("B", 9)], margin: 2)
@@ -79,7 +117,7 @@ test "an order that would get more at the low shares has none at risk" {
 type Small = Int where 0 <= it <= 3
 type Speed = Int where 1 <= it <= 300
 data AnyTable { rate: Speed, extra_places: Small, cannot_pack: Small? }
-data AnyCrop { fruit: u8, counts: [Small; 4] }
+data AnyCrop { fruit: u8, counts: [Small; 4], is_from_hill: Bool }
 
 fn any_line(tables: [AnyTable], packers: [Speed], belt_rate: Speed, bin_rate: Speed) -> Line {
   named = List.filled_by(tables.size, at => Table {
@@ -104,11 +142,17 @@ test "on any line, the outlets carry the whole belt, and the trays come from fru
   set_time_limit(120s)
   line = any_line(tables.filter_map(x => x), packers.filter_map(x => x), rates.0, rates.1)
   counts = crops.map(given => [given.counts[0] + 1] + given.counts[1..].map(count => Int(count)))
-  runs = List.filled_by(2, at => crop(Int(crops[at].fruit) + 1, counts[at]))
+  runs = List.filled_by(2, at => {
+    crop(Int(crops[at].fruit) + 1, counts[at], if crops[at].is_from_hill { "Hill" } else { "Vale" })
+  })
+
   orders = wanted.map(((size, trays)) => order(fixtures.sizes[size], trays))
   plan = plan_day(line, runs, orders, each(none, some(margin)))
 
+  var unpacked = [0; 4]  // the whole fruit of each size that this grower has left on the tables
   for at, planned in plan.crops {
+    if at > 0 and runs[at].grower != runs[at - 1].grower { unpacked = [0; 4] }
+
     total = counts[at].sum()
     for stage in planned.stages {
       var binned = 0
@@ -139,7 +183,8 @@ test "on any line, the outlets carry the whole belt, and the trays come from fru
       trays = planned.fillings
         .filter(filling => filling.order.kind == packed)
         .sum(filling => filling.trays())
-      expect trays * 10 * total <= passed * count
+      unpacked[size] += passed * count / total - trays * 10
+      expect unpacked[size] >= 0
     }
   }
 }

@@ -55,19 +55,24 @@ test "an order that no table can pack doesn't hold up the others" {
 }
 
 type Few = Int where 0 <= it <= 3
+type PartTray = Int where 0 <= it < 10
 
 // The model runs the crop a fruit at a time, and counts each order's fruit in quarters.
 test "the trays match a model that runs each fruit" (
-  wanted: List<(Few, Few)>,
+  wanted: List<(Few, Few, PartTray)>,
   tables: Few,
   fruit: u8,
 ) {
-  orders = wanted.map(((size, trays)) => order(fixtures.sizes[size], trays))
-  var quarters = List.filled(wanted.size, 0), serving = List<Int>(), needs_choice = true
+  orders = wanted.map(((size, trays, carried)) => {
+    Order { ..order(fixtures.sizes[size], trays), carried: if trays > 0 { carried } else { 0 } }
+  })
+
+  var quarters = orders.map(given => 4 * Int(given.carried))
+  var serving = List<Int>(), needs_choice = true
   for left in reverse 1..=Int(fruit) + 1 {
     if needs_choice {
       serving.clear()
-      for at, (size, trays) in wanted {
+      for at, (size, trays, _) in wanted {
         has_hope = (quarters[at] + left * quarters_of(size)) / 40 > quarters[at] / 40
         is_free = serving.size < tables and serving.all(other => wanted[other].0 != size)
         if quarters[at] / 40 < trays and has_hope and is_free { serving.push(at) }
