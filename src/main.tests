@@ -730,6 +730,266 @@ test "an idle table has no peak" with scenarios {
   })
 }
 
+const one_table: List<Table> = [Table { name: "T1", rate: 100, places: 1 }]
+
+// Writes out a day on a line that packs size 33 in two grades. The texts are rows, with no heading.
+fn write_loads(
+  crops: Str,
+  samples: Str = "Ridge,100,1\n",
+  orders: Str = "Japan,33,1,100\n",
+  tables: List<Table> = one_table,
+  packers: Str = "Ana,60\n",
+) {
+  write_file(
+    "day/line.json",
+    """
+      \{
+        "belt_rate": 200,
+        "grades": ["1", "2"],
+        "sizes": [
+          \{"name": "under", "from_grams": 0.0},
+          \{"name": "33", "from_grams": 90.0, "per_tray": 33}
+        ],
+        "tables": {json.encode(tables)},
+        "bins": [\{"name": "Bin", "rate": 300}]
+      }
+      """,
+  )
+  write_file("day/packers.csv", "packer,rate\n{packers}")
+  write_file("day/orders.csv", "order,size,grade,trays\n{orders}")
+  write_file("day/crops.csv", "grower,kilograms\n{crops}")
+  write_file("day/samples.csv", "grower,grams,grade\n{samples}")
+}
+
+test "two loads of 50 give 1 tray with 17 loose, and then 2 with 1 loose" with scenarios {
+  with_day(() => {
+    write_loads("Ridge,5\nRidge,5\n")
+    stdout = """
+      Rates and flows are in fruit a minute. A * marks a packer who has to move.
+
+      == Crop 1: Ridge ==
+      5 kg, about 50 fruit, in 50 s
+      Belt rate: 60
+      Bottleneck at 60: the packers for size 33 grade 1 at T1
+
+      Size  Grade  Sampled   Share  Fruit
+      33    1            1  100.0%     50
+
+      Stage 1: 50 s, until the crop ends
+      Belt rate 60, held by the packers for size 33 grade 1 at T1
+      Outlet  Size   Grade  Order  Flow  Rate  Packers  Switch
+      T1      33     1      Japan    60    60  Ana
+      Bin     other  other            0   300
+
+      Packed from this crop:
+      Order  Size  Grade  Trays  Loose fruit  Trays to go
+      Japan  33    1          1           17           99
+
+      == Crop 2: Ridge ==
+      5 kg, about 50 fruit, in 50 s
+      Belt rate: 60
+      Bottleneck at 60: the packers for size 33 grade 1 at T1
+
+      Size  Grade  Sampled   Share  Fruit
+      33    1            1  100.0%     50
+
+      Stage 1: 50 s, until the crop ends
+      Belt rate 60, held by the packers for size 33 grade 1 at T1
+      Outlet  Size   Grade  Order  Flow  Rate  Packers  Switch
+      T1      33     1      Japan    60    60  Ana
+      Bin     other  other            0   300
+
+      Packed from this crop:
+      Order  Size  Grade  Trays  Loose fruit  Trays to go
+      Japan  33    1          2            1           97
+
+      == Orders at the end of the day ==
+      Order  Size  Grade  Ordered  Packed  Short
+      Japan  33    1          100       3     97
+
+      """
+    expect run_command("day") == CommandResult { stdout }
+  })
+}
+
+test "a load that only just finishes a part tray gets a table" with scenarios {
+  with_day(() => {
+    write_loads("Ridge,5\nRidge,1.6\n")
+    stdout = """
+      Rates and flows are in fruit a minute. A * marks a packer who has to move.
+
+      == Crop 1: Ridge ==
+      5 kg, about 50 fruit, in 50 s
+      Belt rate: 60
+      Bottleneck at 60: the packers for size 33 grade 1 at T1
+
+      Size  Grade  Sampled   Share  Fruit
+      33    1            1  100.0%     50
+
+      Stage 1: 50 s, until the crop ends
+      Belt rate 60, held by the packers for size 33 grade 1 at T1
+      Outlet  Size   Grade  Order  Flow  Rate  Packers  Switch
+      T1      33     1      Japan    60    60  Ana
+      Bin     other  other            0   300
+
+      Packed from this crop:
+      Order  Size  Grade  Trays  Loose fruit  Trays to go
+      Japan  33    1          1           17           99
+
+      == Crop 2: Ridge ==
+      1.6 kg, about 16 fruit, in 16 s
+      Belt rate: 60
+      Bottleneck at 60: the packers for size 33 grade 1 at T1
+
+      Size  Grade  Sampled   Share  Fruit
+      33    1            1  100.0%     16
+
+      Stage 1: 16 s, until the crop ends
+      Belt rate 60, held by the packers for size 33 grade 1 at T1
+      Outlet  Size   Grade  Order  Flow  Rate  Packers  Switch
+      T1      33     1      Japan    60    60  Ana
+      Bin     other  other            0   300
+
+      Packed from this crop:
+      Order  Size  Grade  Trays  Loose fruit  Trays to go
+      Japan  33    1          1            0           98
+
+      == Orders at the end of the day ==
+      Order  Size  Grade  Ordered  Packed  Short
+      Japan  33    1          100       2     98
+
+      """
+    expect run_command("day") == CommandResult { stdout }
+  })
+}
+
+test "a part tray waits for one crop only" with scenarios {
+  with_day(() => {
+    write_loads("Ridge,5\nRidge,1.5\nRidge,5\n")
+    stdout = """
+      Rates and flows are in fruit a minute. A * marks a packer who has to move.
+
+      == Crop 1: Ridge ==
+      5 kg, about 50 fruit, in 50 s
+      Belt rate: 60
+      Bottleneck at 60: the packers for size 33 grade 1 at T1
+
+      Size  Grade  Sampled   Share  Fruit
+      33    1            1  100.0%     50
+
+      Stage 1: 50 s, until the crop ends
+      Belt rate 60, held by the packers for size 33 grade 1 at T1
+      Outlet  Size   Grade  Order  Flow  Rate  Packers  Switch
+      T1      33     1      Japan    60    60  Ana
+      Bin     other  other            0   300
+
+      Packed from this crop:
+      Order  Size  Grade  Trays  Loose fruit  Trays to go
+      Japan  33    1          1           17           99
+
+      == Crop 2: Ridge ==
+      1.5 kg, about 15 fruit, in 5 s
+      Belt rate: 200
+      Bottleneck at 200: the belt's top rate
+
+      Size  Grade  Sampled   Share  Fruit
+      33    1            1  100.0%     15
+
+      Stage 1: 5 s, until the crop ends
+      Belt rate 200, held by the belt's top rate
+      Outlet  Size   Grade  Order  Flow  Rate  Packers  Switch
+      T1      idle                                      closes
+      Bin     other  other          200   300
+      Spare packers: Ana
+
+      No trays are packed from this crop.
+
+      == Crop 3: Ridge ==
+      5 kg, about 50 fruit, in 50 s
+      Belt rate: 60
+      Bottleneck at 60: the packers for size 33 grade 1 at T1
+
+      Size  Grade  Sampled   Share  Fruit
+      33    1            1  100.0%     50
+
+      Stage 1: 50 s, until the crop ends
+      Belt rate 60, held by the packers for size 33 grade 1 at T1
+      Outlet  Size   Grade  Order  Flow  Rate  Packers  Switch
+      T1      33     1      Japan    60    60  Ana*     opens
+      Bin     other  other            0   300
+
+      Packed from this crop:
+      Order  Size  Grade  Trays  Loose fruit  Trays to go
+      Japan  33    1          1           17           98
+
+      == Orders at the end of the day ==
+      Order  Size  Grade  Ordered  Packed  Short
+      Japan  33    1          100       2     98
+
+      """
+    expect run_command("day") == CommandResult { stdout }
+  })
+}
+
+test "a part tray fills its order sooner, and nothing passes to the next order" with scenarios {
+  with_day(() => {
+    write_loads("Ridge,5\nRidge,6\n", orders: "Japan,33,1,2\nSpain,33,1,5\n")
+    stdout = """
+      Rates and flows are in fruit a minute. A * marks a packer who has to move.
+
+      == Crop 1: Ridge ==
+      5 kg, about 50 fruit, in 50 s
+      Belt rate: 60
+      Bottleneck at 60: the packers for size 33 grade 1 at T1
+
+      Size  Grade  Sampled   Share  Fruit
+      33    1            1  100.0%     50
+
+      Stage 1: 50 s, until the crop ends
+      Belt rate 60, held by the packers for size 33 grade 1 at T1
+      Outlet  Size   Grade  Order  Flow  Rate  Packers  Switch
+      T1      33     1      Japan    60    60  Ana
+      Bin     other  other            0   300
+
+      Packed from this crop:
+      Order  Size  Grade  Trays  Loose fruit  Trays to go
+      Japan  33    1          1           17            1
+
+      == Crop 2: Ridge ==
+      6 kg, about 60 fruit, in 1 min
+      Belt rate: 60
+      Bottleneck at 60: the packers for size 33 grade 1 at T1
+
+      Size  Grade  Sampled   Share  Fruit
+      33    1            1  100.0%     60
+
+      Stage 1: 16 s, until Japan (size 33 grade 1) is full
+      Belt rate 60, held by the packers for size 33 grade 1 at T1
+      Outlet  Size   Grade  Order  Flow  Rate  Packers  Switch
+      T1      33     1      Japan    60    60  Ana
+      Bin     other  other            0   300
+
+      Stage 2: 44 s, until the crop ends
+      Belt rate 60, held by the packers for size 33 grade 1 at T1
+      Outlet  Size   Grade  Order  Flow  Rate  Packers  Switch
+      T1      33     1      Spain    60    60  Ana
+      Bin     other  other            0   300
+
+      Packed from this crop:
+      Order  Size  Grade  Trays  Loose fruit  Trays to go
+      Japan  33    1          1            0            0
+      Spain  33    1          1           11            4
+
+      == Orders at the end of the day ==
+      Order  Size  Grade  Ordered  Packed  Short
+      Japan  33    1            2       2      0
+      Spain  33    1            5       1      4
+
+      """
+    expect run_command("day") == CommandResult { stdout }
+  })
+}
+
 // Changes one byte of one file, or cuts the file off there.
 test "a damaged file gives a plan or a message" (file: File, position: u16, new_byte: u8?) {
   set_time_limit(120s)
