@@ -2,7 +2,8 @@
 """Plans a day at a very large packhouse, and checks the printed plan against the files.
 
 The checks use exact fractions, and share nothing with the program. An argument multiplies the
-size of the line, and a second one is the margin.
+size of the line, a second one is the margin, if it isn't empty, and a third is a number of loads to
+run in place of one crop from each grower.
 """
 import functools
 import json
@@ -17,6 +18,7 @@ from fractions import Fraction
 
 SCALE = float(sys.argv[1]) if len(sys.argv) > 1 else 1
 MARGIN = sys.argv[2] if len(sys.argv) > 2 else None
+LOADS = int(sys.argv[3]) if len(sys.argv) > 3 else None
 SIZES = [("small", 0, None), ("42", 72, 42), ("39", 80, 39), ("36", 88, 36), ("33", 102, 33),
          ("30", 113, 30), ("27", 123, 27), ("25", 133, 25), ("22", 143, 22), ("big", 165, None)]
 PER_TRAY = {name: count for name, _, count in SIZES if count}
@@ -33,9 +35,15 @@ bins = {f"B{n}": round(900 * SCALE) + 100 * n for n in range(3)}
 top_rate = round(5000 * SCALE)
 orders = {f"O{n}": (rng.choice(sorted(PER_TRAY)), rng.choice("1112"), rng.randint(100, 2000))
           for n in range(100)}
-crops = {f"G{n}": rng.randint(5000, 40000) for n in range(20)}
+crops = [(f"G{n}", rng.randint(5000, 40000)) for n in range(20)]
+if LOADS:
+    # A grower's loads come together and apart, and many are too small to finish every part tray.
+    crops, grower = [], "G0"
+    for _ in range(LOADS):
+        crops.append((grower, rng.randint(1, rng.choice([20, 200, 20000]))))
+        grower = rng.choice([grower, grower, f"G{rng.randrange(4)}"])
 samples = {}
-for grower in crops:
+for grower in dict(crops):
     mean = rng.randint(95, 125)
     samples[grower] = [(max(30, round(rng.gauss(mean, 18))), rng.choices(GRADES, [80, 15, 5])[0])
                        for _ in range(5000)]
@@ -58,7 +66,7 @@ def write_day():
     write_csv("packers.csv", ["packer", "rate"], packers.items())
     write_csv("orders.csv", ["order", "size", "grade", "trays"],
               [(name, *order) for name, order in orders.items()])
-    write_csv("crops.csv", ["grower", "kilograms"], crops.items())
+    write_csv("crops.csv", ["grower", "kilograms"], crops)
     write_csv("samples.csv", ["grower", "grams", "grade"],
               [(grower, *fruit) for grower in samples for fruit in samples[grower]])
 
@@ -145,21 +153,21 @@ def time_text(seconds):
     return f"{hours} h {minutes} min".removeprefix("0 h ")
 
 
-def estimate(grower):
+def estimate(grower, kilograms):
     """Returns the crop's number of fruit, and each kind's sampled share."""
     sample = samples[grower]
     kinds = Counter(([name for name, low, _ in SIZES if low <= grams][-1], grade)
                     for grams, grade in sample)
     shares = Counter({kind: Fraction(count, len(sample)) for kind, count in kinds.items()})
-    return crops[grower] * 1000 * len(sample) // sum(grams for grams, _ in sample), shares
+    return kilograms * 1000 * len(sample) // sum(grams for grams, _ in sample), shares
 
 
-def serve(fruit, shares, to_go):
+def serve(fruit, shares, to_go, part_trays):
     """Returns each stage's fruit, its orders and those that end it, and then each order's trays."""
     trays_per_fruit = {order: Fraction(shares[size, grade], PER_TRAY[size])
                        for order, (size, grade, _) in orders.items()}
 
-    left, got, stages = fruit, Counter(), []  # `got` includes part trays.
+    left, got, stages = fruit, Counter(part_trays), []  # `got` includes part trays.
     while left:
         serving = {}
         for order, (size, grade, _) in orders.items():
@@ -177,26 +185,42 @@ def serve(fruit, shares, to_go):
     return stages, got
 
 
+def part_trays_after(got, carried_in):
+    """Returns how full of whole fruit each part tray is, but for those that have had their wait."""
+    left = {}
+    for order, (size, _, _) in orders.items():
+        trays, loose = divmod(int(got[order] * PER_TRAY[size]), PER_TRAY[size])
+        if trays or not carried_in.get(order):
+            left[order] = Fraction(loose, PER_TRAY[size])
+    return left
+
+
 def short_at_low_shares():
     to_go = {order: trays for order, (_, _, trays) in orders.items()}
-    for grower, sample in samples.items():
-        fruit, shares = estimate(grower)
+    waiting = {}
+    for grower, kilograms in crops:
+        sample, part_trays = samples[grower], waiting.get(grower, {})
+        fruit, shares = estimate(grower, kilograms)
         lows = {kind: low_and_high(share, len(sample))[0] for kind, share in shares.items()}
-        _, got = serve(fruit, Counter(lows), to_go)
+        _, got = serve(fruit, Counter(lows), to_go, part_trays)
+        waiting = {grower: part_trays_after(got, part_trays)}
         to_go = {order: trays - int(got[order]) for order, trays in to_go.items()}
     return to_go
 
 
-def check_crop(grower, text, to_go):
-    """Runs the crop through its printed stages, and takes the trays that it packs off `to_go`."""
-    fruit, shares = estimate(grower)
+def check_crop(grower, kilograms, text, to_go, part_trays, unpacked):
+    """Runs the crop through its printed stages, and returns the part trays that it leaves.
+
+    It takes its trays off `to_go`, and their fruit off `unpacked`, the grower's fruit of each kind.
+    """
+    fruit, shares = estimate(grower, kilograms)
     sample_size = len(samples[grower])
     if MARGIN:
         for (size, grade), share in shares.items():
             low, high = (f"{float(end):.1%}" for end in low_and_high(share, sample_size))
             assert re.search(rf"^{size} +{grade} .*% +{low} +{high} ", text, re.M), (grower, size)
 
-    spans, got = serve(fruit, shares, to_go)
+    spans, got = serve(fruit, shares, to_go, part_trays)
     seconds, belt_rates = 0, []
     for stage, (span, serving, full) in zip(text.split("\nStage ")[1:], spans, strict=True):
         belt_rate = check_stage(stage, shares, sample_size)
@@ -212,15 +236,17 @@ def check_crop(grower, text, to_go):
     assert f"about {fruit:,} fruit, in {time_text(seconds)}\n" in text, grower
     assert f"\nBottleneck at {min(belt_rates)}: " in text, grower
 
-    expected, in_trays = [], Counter()
+    expected = []
+    unpacked.update({kind: int(fruit * share) for kind, share in shares.items()})
     for order, (size, grade, _) in orders.items():
         trays, loose = divmod(int(got[order] * PER_TRAY[size]), PER_TRAY[size])
         to_go[order] -= trays
-        in_trays[size, grade] += trays * PER_TRAY[size]
+        unpacked[size, grade] -= trays * PER_TRAY[size]
         if trays:
             expected.append([order, size, grade, f"{trays:,}", f"{loose:,}", f"{to_go[order]:,}"])
     assert rows_of(text, "O") == expected, grower
-    assert all(count <= fruit * shares[kind] for kind, count in in_trays.items()), grower
+    assert all(count >= 0 for count in unpacked.values()), grower
+    return part_trays_after(got, part_trays)
 
 
 def check_changes(stages):
@@ -252,8 +278,11 @@ plan = subprocess.check_output([os.environ["PROGRAM"], "day", *options], text=Tr
 _, *crop_texts, summary = re.split(r"^== .* ==$", plan, flags=re.M)
 assert len(crop_texts) == len(crops)
 to_go = {order: trays for order, (_, _, trays) in orders.items()}
-for grower, text in zip(crops, crop_texts):
-    check_crop(grower, text, to_go)
+last_grower = None
+for (grower, kilograms), text in zip(crops, crop_texts):
+    if grower != last_grower:
+        last_grower, part_trays, unpacked = grower, {}, Counter()
+    part_trays = check_crop(grower, kilograms, text, to_go, part_trays, unpacked)
 check_changes(plan.split("\nStage ")[1:])
 
 assert 0 in to_go.values() and [row[0] for row in rows_of(summary, "O")] == list(orders)
