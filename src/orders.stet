@@ -30,8 +30,8 @@ pub spec fn Order.could_gain_a_tray(
   fruit_left: Int,
 ) -> Bool {
   if total <= 0 { return false }
-  passed * sampled / total / @per_tray
-    < min(@trays, (passed + fruit_left) * sampled / total / @per_tray)
+  (@carried + passed * sampled / total) / @per_tray
+    < min(@trays, (@carried + (passed + fruit_left) * sampled / total) / @per_tray)
 }
 
 // An order's progress in one crop, which starts from the fruit that it carried in.
@@ -44,18 +44,20 @@ pub type Filling {
   claim @sampled <= @sample_size and @sample_size > 0
 
   // It's never sent a fruit more than it needs.
-  claim @passed * @sampled < (@order.trays * @order.per_tray + 1) * @sample_size
+  claim @passed * @sampled < (@order.trays * @order.per_tray - @order.carried + 1) * @sample_size
 
 pub fn Filling.new(order: Order, mix: Mix) -> Filling {
   Filling { order, sampled: mix.count(order.kind), sample_size: mix.total }
 }
 
 // The fruit that the order has had, rounded down.
-pub spec fn Filling.fruit(self) -> Int { @passed * @sampled / @sample_size }
+pub spec fn Filling.fruit(self) -> Int { @order.carried + @passed * @sampled / @sample_size }
 
 // The fruit that the order would have, rounded down, once this many more have gone by.
 fn Filling.fruit_after(self, more: Size) -> Size {
-  claim result * @sample_size <= (@passed + more) * @sampled < (result + 1) * @sample_size
+  claim result * @sample_size
+    <= @order.carried * @sample_size + (@passed + more) * @sampled
+    < (result + 1) * @sample_size
 
   from_belt = (@passed + more).mul_div(@sampled, @sample_size, :floor)
     else panic("a share is no more than the whole")
@@ -67,8 +69,8 @@ pub fn Filling.trays(self) -> Trays {
   claim result == @fruit() / @order.per_tray
 
   // These are the whole trays, and all of the whole trays, that its fruit makes.
-  claim result * @order.per_tray * @sample_size <= @passed * @sampled
-  claim (result + 1) * @order.per_tray * @sample_size > @passed * @sampled
+  claim (result * @order.per_tray - @order.carried) * @sample_size <= @passed * @sampled
+  claim ((result + 1) * @order.per_tray - @order.carried) * @sample_size > @passed * @sampled
 
   @fruit_after(0) / @order.per_tray
 }
@@ -104,7 +106,7 @@ pub fn Filling.can_gain_a_tray(self, fruit_left: Size) -> Bool {
 }
 
 pub spec fn Filling.has_room_for(self, more: Int) -> Bool {
-  (@passed + more) * @sampled < (@order.trays * @order.per_tray + 1) * @sample_size
+  (@passed + more) * @sampled < (@order.trays * @order.per_tray - @order.carried + 1) * @sample_size
 }
 
 // How many more fruit go by before the order is full, or `fruit_left` if they run out first.

@@ -104,12 +104,13 @@ pub spec fn CropPlan.runs_the_crop(self) -> Bool {
     and every stage in @stages { stage.span.fruit > 0 }
 }
 
-// Whether each order gets just the whole trays that its kind's fruit makes in the stages that serve
-// it, and the rest of that fruit is loose.
+// Whether each order gets just the whole trays that are made by its part tray and its kind's fruit
+// in the stages that serve it, and the rest of that fruit is loose.
 pub spec fn CropPlan.earns_its_trays(self, orders: [Order]) -> Bool {
   @fillings.size == orders.size and every at in 0..orders.size {
     passed = @stages.sum(stage => stage.span.fruit_for(at))
-    fruit = passed * @crop.mix.count(orders[at].kind) / @crop.mix.total
+    fruit =
+      @fillings[at].order.carried + passed * @crop.mix.count(orders[at].kind) / @crop.mix.total
     @fillings[at].trays() == fruit / orders[at].per_tray
       and @fillings[at].loose_fruit() == fruit % orders[at].per_tray
   }
@@ -122,6 +123,38 @@ pub spec fn CropPlan.follows(self, earlier: [CropPlan], given: [Order]) -> Bool 
   }
 }
 
+// Whether each order starts with its own loose fruit from the last of the `earlier` crops, if that
+// was this grower's and finished a tray for it, and otherwise with none.
+pub spec fn CropPlan.tops_up(self, earlier: [CropPlan]) -> Bool {
+  every at in 0..@fillings.size {
+    @fillings[at].order.carried == part_tray_for(earlier, at, @crop.grower)
+  }
+}
+
+spec fn part_tray_for(earlier: [CropPlan], order: Int, grower: Text) -> Int {
+  last = earlier.last() else return 0
+  filling = last.fillings.get(order) else return 0
+  if last.crop.grower == grower and filling.trays() > 0 { filling.loose_fruit() } else { 0 }
+}
+
+// The fruit of one kind that's in the trays from this grower's crops.
+pub spec fn fruit_packed(plans: [CropPlan], grower: Text, kind: Kind) -> Int {
+  plans.sum(planned => if planned.crop.grower == grower {
+    schedule.fruit_in_trays(planned.fillings, kind)
+  } else {
+    0
+  })
+}
+
+// The whole fruit of that kind that those crops had.
+pub spec fn fruit_supplied(plans: [CropPlan], grower: Text, kind: Kind) -> Int {
+  plans.sum(planned => if planned.crop.grower == grower {
+    planned.crop.fruit * planned.crop.mix.count(kind) / planned.crop.mix.total
+  } else {
+    0
+  })
+}
+
 // Whether an order that could get a tray from the rest of the crop only waits for those above it.
 pub spec fn CropPlan.passes_over_no_order(self, line: Line) -> Bool {
   spans = @stages.map(stage => stage.span)
@@ -130,6 +163,7 @@ pub spec fn CropPlan.passes_over_no_order(self, line: Line) -> Bool {
 
 // The crops are run in the order given, and the orders that are listed first are served first.
 pub fn plan_day(line: Line, crops: [Crop], orders: [Order], margin: Margin? = none) -> Plan {
+  require every order in orders { order.carried == 0 }
   claim result.crops.map(planned => planned.crop) == crops
   claim every planned in result.crops {
     every stage in planned.stages { stage.is_sound(line, planned.crop.mix, margin) }
@@ -161,6 +195,22 @@ pub fn plan_day(line: Line, crops: [Crop], orders: [Order], margin: Margin? = no
   // Each crop is packed for the orders that were given, less the trays from the crops before it.
   claim every done in 0..result.crops.size {
     result.crops[done].follows(result.crops[..done], orders)
+  }
+
+  // A part tray only goes on to the same grower's next load, so none outlasts the day.
+  claim every done in 0..result.crops.size { result.crops[done].tops_up(result.crops[..done]) }
+  claim every order in result.still_open { order.carried == 0 }
+
+  // At no point do a grower's trays need another's fruit, or need a fruit to be counted twice.
+  claim every done in 0..=result.crops.size {
+    every grower: Text {
+      every kind: Kind {
+        fruit_packed(result.crops[..done], grower, kind)
+          <= fruit_supplied(result.crops[..done], grower, kind)
+      }
+    }
+  } by {
+    growers_fill_their_own_trays(result.crops, orders)
   }
 
   claim result.margin == margin and result.at_risk.size == orders.size
@@ -196,6 +246,15 @@ pub fn plan_day(line: Line, crops: [Crop], orders: [Order], margin: Margin? = no
     invariant still_open.size == orders.size
     invariant every at in 0..orders.size {
       still_open[at].is_rest_of(orders[at], trays_for(plans, at))
+    }
+
+    invariant every i in 0..plans.size { plans[i].tops_up(plans[..i]) }
+    invariant if done < crops.size {
+      every at in 0..orders.size {
+        still_open[at].carried == part_tray_for(plans, at, crops[done].grower)
+      }
+    } else {
+      every order in still_open { order.carried == 0 }
     }
 
     planned = plan_crop(line, crop, still_open, margin, edit previous)

@@ -16,18 +16,35 @@ pub data Schedule {
   fillings: List<Filling>,  // one for each order, as it stands at the crop's end
 }
 
-// Whether the trays can all be filled from this grower's fruit alone, with none counted twice.
+// Whether the trays and the loose fruit can all come from this crop and the part trays that it
+// started with, with none counted twice.
 pub spec fn fit_in(fillings: [Filling], crop: Crop) -> Bool {
   every kind: Kind { fit_for(fillings, crop, kind) }
 }
 
 pub spec fn fit_for(fillings: [Filling], crop: Crop, kind: Kind) -> Bool {
-  fruit_in_trays(fillings, kind) * crop.mix.total <= crop.fruit * crop.mix.count(kind)
+  fruit_added(fillings, kind) * crop.mix.total <= crop.fruit * crop.mix.count(kind)
+}
+
+spec fn fruit_added(fillings: [Filling], kind: Kind) -> Int {
+  fruit_in_trays(fillings, kind) + loose_fruit(fillings, kind) - carried_fruit(fillings, kind)
 }
 
 // The fruit that's in the counted trays of one kind.
 pub spec fn fruit_in_trays(fillings: [Filling], kind: Kind) -> Int {
   fillings.sum(filling => if filling.order.kind == kind { filling.fruit_in_trays() } else { 0 })
+}
+
+pub spec fn loose_fruit(fillings: [Filling], kind: Kind) -> Int {
+  fillings.sum(filling => if filling.order.kind == kind {
+    filling.fruit() % filling.order.per_tray
+  } else {
+    0
+  })
+}
+
+pub spec fn carried_fruit(fillings: [Filling], kind: Kind) -> Int {
+  fillings.sum(filling => if filling.order.kind == kind { filling.order.carried } else { 0 })
 }
 
 // Whether the span's fruit goes to orders that exist, and each kind's to only one of them.
@@ -229,7 +246,7 @@ proof fn trays_fit(fillings: [Filling], crop: Crop, kind: Kind) {
     filling.sampled == crop.mix.count(filling.order.kind) and filling.sample_size == crop.mix.total
   }
 
-  claim fruit_in_trays(fillings, kind) * crop.mix.total
+  claim fruit_added(fillings, kind) * crop.mix.total
     <= passed_for(fillings, kind) * crop.mix.count(kind)
 
   if fillings.size > 0 { trays_fit(fillings[..fillings.size - 1], crop, kind) }

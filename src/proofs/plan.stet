@@ -1,5 +1,5 @@
-// Why a sound stage's outlets carry the whole belt, why none has a flow above its peak, and why a
-// margin changes no trays.
+// Why a sound stage's outlets carry the whole belt, why none has a flow above its peak, why a
+// margin changes no trays, and why each grower's own fruit fills their trays.
 part of plan
 
 spec fn Stage.has_right_flows(self, line: Line, mix: Mix) -> Bool {
@@ -144,6 +144,10 @@ proof fn pack_alike(a: [CropPlan], b: [CropPlan], orders: [Order], count: Int) {
   }
 
   require every i in 0..a.size {
+    a[i].tops_up(a[..i]) and b[i].tops_up(b[..i]) and a[i].crop.grower == b[i].crop.grower
+  }
+
+  require every i in 0..a.size {
     if a[i].fillings.map(filling => filling.order) == b[i].fillings.map(filling => filling.order) {
       a[i].fillings == b[i].fillings
     }
@@ -153,4 +157,53 @@ proof fn pack_alike(a: [CropPlan], b: [CropPlan], orders: [Order], count: Int) {
   claim every at in 0..orders.size { trays_for(a[..count], at) == trays_for(b[..count], at) }
 
   if count > 0 { pack_alike(a, b, orders, count - 1) }
+}
+
+spec fn account_for_their_fruit(plans: [CropPlan], orders: [Order]) -> Bool {
+  every i in 0..plans.size {
+    plans[i].follows(plans[..i], orders)
+      and plans[i].tops_up(plans[..i])
+      and schedule.fit_in(plans[i].fillings, plans[i].crop)
+  }
+}
+
+proof fn growers_fill_their_own_trays(plans: [CropPlan], orders: [Order]) {
+  require account_for_their_fruit(plans, orders)
+  claim every done in 0..=plans.size {
+    every grower: Text {
+      every kind: Kind {
+        fruit_packed(plans[..done], grower, kind) <= fruit_supplied(plans[..done], grower, kind)
+      }
+    }
+  } by {
+    grower_has_enough(plans, orders, grower, kind, done)
+  }
+}
+
+// A grower's fruit also covers the part trays that their latest crop left.
+proof fn grower_has_enough(
+  plans: [CropPlan],
+  orders: [Order],
+  grower: Text,
+  kind: Kind,
+  count: Int,
+) {
+  require account_for_their_fruit(plans, orders), 0 <= count <= plans.size
+  claim fruit_packed(plans[..count], grower, kind) + fruit_waiting(plans[..count], grower, kind)
+    <= fruit_supplied(plans[..count], grower, kind)
+
+  if count > 0 {
+    last = plans[count - 1]
+    grower_has_enough(plans, orders, grower, kind, count - 1)
+    prove schedule.fit_for(last.fillings, last.crop, kind)
+    prove schedule.carried_fruit(last.fillings, kind)
+      <= fruit_waiting(plans[..count - 1], last.crop.grower, kind)
+  }
+}
+
+spec fn fruit_waiting(plans: [CropPlan], grower: Text, kind: Kind) -> Int {
+  claim result >= 0
+
+  last = plans.last() else return 0
+  if last.crop.grower == grower { schedule.loose_fruit(last.fillings, kind) } else { 0 }
 }
