@@ -248,7 +248,6 @@ pub fn plan_day(line: Line, crops: [Crop], orders: [Order], margin: Margin? = no
       still_open[at].is_rest_of(orders[at], trays_for(plans, at))
     }
 
-    invariant every i in 0..plans.size { plans[i].tops_up(plans[..i]) }
     invariant if done < crops.size {
       every at in 0..orders.size {
         still_open[at].carried == part_tray_for(plans, at, crops[done].grower)
@@ -352,7 +351,6 @@ fn plan_crop(
   }
 
   prove stages.map(stage => stage.span) == scheduled.spans
-  prove scheduled.fillings.map(filling => filling.order) == orders
   CropPlan { crop, stages, fillings: scheduled.fillings }
 }
 

@@ -135,8 +135,10 @@ fn anneal(
   cooling = (last_temperature * goal.change_cost / first_temperature).pow(1.0 / F64(moves))
 
   for _ in 0..moves {
-    // The wandering draft always keeps to the line's rules, and the best one also staffs every job.
+    // The wandering draft always keeps to the line's rules.
     invariant draft.is_sound() and draft.is_for(old best.line, old best.kinds)
+
+    // The best one also staffs every job.
     invariant is_usable(best) and best.is_for(old best.line, old best.kinds)
 
     temperature *= cooling
