@@ -22,6 +22,16 @@ For each crop, it prints the belt rate, the bottleneck, the mix of fruit, the tr
 
 Flow is the fruit a minute that an outlet gets, rounded up, and Rate is what it can take. A * marks a packer who moves. Fruit that no table is packing goes to the bins.
 
+## Several loads from one grower
+Give the grower a row in crops.csv for each load, together or apart. Each row is a crop of its own, is run in the order listed, and uses the grower's whole sample.
+
+When a crop ends, each order row's **Loose fruit** stays in its part tray. If the next crop is the same grower's, the row starts with those fruit, and they count in whether it can get another tray and when it's full. The tray counts under the crop that finishes it. So at 33 to a tray, two loads of 50 give 1 tray with 17 loose, and then 2 trays with 1 loose.
+
+- **A part tray is written off when the grower changes,** since two growers' fruit never shares a tray. It isn't kept for a later load, so list a grower's loads together where you can.
+- A part tray waits for one crop only. If that crop doesn't finish it, it's written off too.
+- Part of a fruit isn't carried, and nothing passes from one order row to another.
+- Carried fruit doesn't go over the belt again, so it isn't in the next crop's number of fruit or its mix.
+
 ## A margin for a sample that's off
 A crop is seldom just like its sample, so a table that's planned at its rate may flood. To leave room for that, put `--margin Z` before or after the folder:
 
@@ -31,7 +41,7 @@ Z is a number of standard errors, above 0 and at most 5, with at most two decima
 
 - The lanes and belt rate are chosen so that each kind's tables can take its high share. The bins have one high share between them, from all of the sampled fruit that go to them, even if none do.
 - **Peak** is an outlet's flow at that high share, rounded up. Flow and the trays still go by the sampled shares, so a margin changes how long a crop takes, and not what's packed.
-- **At risk** is how many of an order's packed trays it wouldn't get if every kind were at its low share all day.
+- **At risk** is how many of an order's packed trays it wouldn't get if every kind were at its low share all day. That day has its own part trays, which are topped up by the same rules.
 
 **A crop can still fall outside the margin,** and then an outlet may flood, or an order lose more than its trays at risk. That's likelier with a small Z, with many kinds, or if the sample wasn't picked at random from the whole crop.
 
@@ -43,7 +53,7 @@ Copy example/ and edit its five files. Every rate is in whole fruit a minute.
 | line.json | The top `belt_rate`, the `grades`, and the `sizes`, `tables` and `bins` described below |
 | packers.csv | `packer,rate`, for each person who is in today |
 | orders.csv | `order,size,grade,trays`, most urgent first. An order for several kinds has a row for each |
-| crops.csv | `grower,kilograms`, in the order that they're run |
+| crops.csv | `grower,kilograms`, for each load, in the order that they're run |
 | samples.csv | `grower,grams,grade`, for each sampled fruit |
 
 - A size runs from its `from_grams` up to, but not including, the next size's. One has to start from 0. `per_tray` is the fruit in a tray, and is left out for a size that's never packed.
@@ -64,9 +74,10 @@ Flows and trays are estimates, so all of this takes each crop to be like its sam
 - Every kind of fruit, sampled or not, goes to tables or bins that can take some.
 - Every weight falls in exactly one size band, and each sampled fruit is counted once, under that size and its own grade. A crop's number of fruit is its weight over the sample's mean weight, rounded down.
 - A crop's stages add up to its fruit. In each, every order that's being served has a table packing its kind, and every table in use packs for exactly one such order.
-- When a stage starts, an order that could get another tray from the rest of the crop only waits for those above it: one of them is taking its kind, or no seating was found for its kind along with theirs.
-- An order's trays from a crop are just the whole ones that its kind's fruit makes in the stages that serve it. It keeps its kind and its size's tray count all day, never gets more than it asked for, and is short by exactly the rest.
-- A crop's trays of each kind can all be filled from that grower's own fruit, so none needs another's.
+- When a stage starts, an order that could get another tray from its part tray and the rest of the crop only waits for those above it: one of them is taking its kind, or no seating was found for its kind along with theirs.
+- An order's trays from a crop are just the whole ones that are made by its part tray and its kind's fruit in the stages that serve it. It keeps its kind and its size's tray count all day, never gets more than it asked for, and is short by exactly the rest.
+- An order starts a crop with exactly its own loose fruit from the crop before, if that was the same grower's and finished a tray for it. Otherwise it starts with none.
+- No fruit is counted in two trays, and no tray needs another grower's. A crop's trays and loose fruit of each kind are no more than it had and was carried in. After every crop, a grower's trays of each kind hold no more than that grower's loads so far have had.
 
 **Also proved,** with a margin:
 - The low and high shares are exactly those defined above, and the sampled share lies between them.
@@ -82,6 +93,6 @@ The proofs start from the line, samples and orders as they were read, and end at
 **Only tested:**
 - Reading the files, which includes giving each crop its own grower's sample.
 - That a set of kinds is seated, each with a table and a packer, whenever that can be done, and that no table is given to an order that can't get a tray.
-- The printed text and times. test/large.py works these out again from the files, for a large line and a cramped one, with and without a margin: the low and high shares, flows, peaks, belt rates, orders served, trays, trays at risk, times, switches and moves.
+- The printed text and times. test/large.py works these out again from the files, for a large line and a cramped one, with and without a margin, and with one load or many from each grower: the low and high shares, flows, peaks, belt rates, orders served, trays, loose fruit, trays at risk, times, switches and moves.
 - That leaving out any one switch or move, or all of a stage's, would slow the belt.
 - How good the layout is, and how few people it moves. The search can miss the best one. In the tests it's within 1% of an exhaustive search on small lines, and uses at least 97% of the packers' speed on large ones, with or without a margin.
