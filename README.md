@@ -41,7 +41,7 @@ Z is a number of standard errors, above 0 and at most 5, with at most two decima
 
 - The lanes and belt rate are chosen so that each kind's tables can take its high share. The bins have one high share between them, from all of the sampled fruit that go to them, even if none do.
 - **Peak** is an outlet's flow at that high share, rounded up. Flow and the trays still go by the sampled shares, so a margin changes how long a crop takes, and not what's packed.
-- **At risk** is how many of an order's packed trays it wouldn't get if every kind were at its low share all day. That day has its own part trays, which are topped up by the same rules.
+- **At risk** is how many of an order's packed trays it wouldn't get if every kind were at its low share all day. That day has its own part trays, which are topped up by the same rules. It isn't the worst case: an order that waits for a table can lose more, even with every share between Low and High.
 
 **A crop can still fall outside the margin,** and then an outlet may flood, or an order lose more than its trays at risk. That's likelier with a small Z, with many kinds, or if the sample wasn't picked at random from the whole crop.
 
@@ -63,36 +63,39 @@ Copy example/ and edit its five files. Every rate is in whole fruit a minute.
 It exits with 1 for a mistake in a file, 2 for a wrong argument or a file that can't be read, 3 if the plan couldn't be written, and 141 if a pipe closed early. It only reads that folder, and follows no link out of it. The files have to be UTF-8. A day of 20 crops and 100 orders, on 40 tables with 60 packers, takes about 5 seconds.
 
 ## What's proved, and what isn't
-Flows and trays are estimates, so all of this takes each crop to be like its sample throughout, except where it speaks of a margin.
+Flows and trays are estimates, so all of this takes each crop to be like its sample throughout, except where it speaks of a margin. The proofs start from the line, samples and orders as they were read, and end at the plan before it's printed. They don't say that a plan is always made.
 
-**Proved,** of any plan that's made, for every line, crop and list of orders:
-- In every stage, no kind's tables get more fruit than they and their packers can pack, the bins get no more than they can take, and no outlet's planned flow is above its rate. The belt is never above its top rate.
-- The outlets carry the whole belt. The bins are planned for all of the fruit that no table is packing, and a stage's flows add up to at least its belt rate.
-- Each outlet's planned flow is the smallest whole number that isn't below its exact flow: the belt rate, times its group's share of the sample, times its own rate over the group's total rate. A group is the tables that are packing one kind, or all of the bins.
-- A table's rate is exactly the lower of its top rate and its packers' total. For a stage's lanes, the belt rate is the fastest whole one that's safe. One more would break the limit that's named as the bottleneck, which is the belt, the bins or tables that are in use.
-- A table packs one kind at a time, and only one that it can. It has no more packers than places, nobody is at two tables, and every table and packer is the line's own.
-- Every kind of fruit, sampled or not, goes to tables or bins that can take some.
-- Every weight falls in exactly one size band, and each sampled fruit is counted once, under that size and its own grade. A crop's number of fruit is its weight over the sample's mean weight, rounded down.
-- A crop's stages add up to its fruit. In each, every order that's being served has a table packing its kind, and every table in use packs for exactly one such order.
-- When a stage starts, an order that could get another tray from its part tray and the rest of the crop only waits for those above it: one of them is taking its kind, or no seating was found for its kind along with theirs.
-- An order's trays from a crop are just the whole ones that are made by its part tray and its kind's fruit in the stages that serve it. It keeps its kind and its size's tray count all day, never gets more than it asked for, and is short by exactly the rest.
-- An order starts a crop with exactly its own loose fruit from the crop before, if that was the same grower's and finished a tray for it. Otherwise it starts with none.
-- No fruit is counted in two trays, and no tray needs another grower's. A crop's trays and loose fruit of each kind are no more than it had and was carried in. After every crop, a grower's trays of each kind hold no more than that grower's loads so far have had.
+A *kind* is one size and grade. A *group* is the tables that are packing one kind, or all of the bins. A *layout* says which kind each table packs, and who works there.
 
-**Also proved,** with a margin:
+**Proved,** of the belt and outlets in every stage:
+- No table or bin is planned above its rate, and the belt is never above its top rate. A table's rate is the lower of its top rate and its packers' total.
+- The belt rate is the fastest safe whole one for the layout that was chosen. One more would be too much for the belt, bins or tables that are named as the bottleneck. Another layout may be faster.
+- Every kind of fruit, sampled or not, has somewhere to go. The bins are planned for all that no table is packing, and the flows add up to at least the belt rate.
+- A group gets its sampled share of the belt, and its outlets split that in proportion to their rates. An outlet's Flow is exactly its part, rounded up.
+- A table packs one kind at a time, and only one that it can. It has no more packers than places, nobody is at two tables, and only the listed tables and packers are used.
+
+**Proved,** of the fruit and orders:
+- Each sampled fruit falls in exactly one size band, and is counted once, under that size and its own grade.
+- A crop's number of fruit is its weight over the sample's mean weight, rounded down, and its stages add up to that number.
+- Every order that's being served has a table packing its kind, and every table in use packs for exactly one order.
+- When a stage starts, an order that could get another tray from this crop waits for only two reasons: an order above it is taking its kind, or no table and packer were found for it alongside the orders above it. Finding them is only tested.
+- An order counts just the whole trays that are made from its part tray and the fruit that comes while it's being served. Its kind and its fruit to a tray stay the same all day.
+- An order never gets more than it asked for, and is short by exactly the rest.
+- An order starts a crop with its own loose fruit from the crop before, if that crop was the same grower's and finished a tray for it. Otherwise it starts with none.
+- No fruit is counted in two trays, and no tray needs another grower's fruit: after every crop, a grower's trays of each kind hold no more than that grower has supplied so far.
+
+**Proved,** with a margin:
 - The low and high shares are exactly those defined above, and the sampled share lies between them.
-- No outlet floods so long as its group's true share is at most its high share. The fastest safe belt rate and the bottleneck go by the high shares.
-- Each peak is the outlet's exact flow at its group's high share, rounded up. A flow is never above its peak, nor a peak above the outlet's rate.
+- No outlet floods so long as its group's true share is at most its high share. The belt rate and the bottleneck go by the high shares.
+- Peak is the outlet's exact flow at its group's high share, rounded up. Flow is never above Peak, nor Peak above Rate.
 - Each order gets the same trays from each crop as it does without a margin.
-- An order's trays at risk are those packed less those that it gets on the day of low shares, or else 0, and are never more than were packed. Running that day is only tested.
-
-The proofs start from the line, samples and orders as they were read, and end at the plan before it's printed. They don't say that a seating is found whenever there is one, or that a plan is always made.
+- At risk is between 0 and Packed. It's Packed less the order's trays on the day of low shares, or 0 if that day gives more. Working out that day's trays is only tested.
 
 **Checked on every run:** that the library which first matches kinds to tables gives each kind a different one. The proof that a served order has a table rests on that. If it didn't, or an index or a number were out of range, the program would stop with no plan.
 
 **Only tested:**
 - Reading the files, which includes giving each crop its own grower's sample.
-- That a set of kinds is seated, each with a table and a packer, whenever that can be done, and that no table is given to an order that can't get a tray.
-- The printed text and times. test/large.py works these out again from the files, for a large line and a cramped one, with and without a margin, and with one load or many from each grower: the low and high shares, flows, peaks, belt rates, orders served, trays, loose fruit, trays at risk, times, switches and moves.
+- That each ordered kind is found a table and a packer whenever that can be done, and that no table is given to an order that can't get a tray.
+- The printed text, which includes the times, the switches and moves, and whether a bottleneck is put down to packers or to a table's rate. test/large.py works out the plan's figures again from the files, for a large line and a cramped one, with and without a margin, and with one load or many from each grower.
 - That leaving out any one switch or move, or all of a stage's, would slow the belt.
-- How good the layout is, and how few people it moves. The search can miss the best one. In the tests it's within 1% of an exhaustive search on small lines, and uses at least 97% of the packers' speed on large ones, with or without a margin.
+- How fast the layout is, and how few people it moves. On the tests' lines, it's within 1% of the best with four tables, and uses at least 97% of the packers' speed with 30. **On other lines it can be several times slower than the best,** above all if there are about as many ordered kinds as tables, and each table can pack only a few. REVIEWS.md has an example.
