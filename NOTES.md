@@ -1,7 +1,7 @@
 # Notes
 
 ## Open questions
-- Is it right that a part tray is written off whenever the grower changes? The ticket on part trays has "the next crop" top one up "wherever that can be done", and doesn't mention growers, but SPEC.md never lets two growers' fruit share a tray. So another grower's crop can't finish it, and as it waits for one crop only, it isn't kept for its own grower's later load either.
+None.
 
 ## Rules that must always hold
 1. No table or bin is sent fruit faster than it can take it, and the belt never runs above its top rate.
