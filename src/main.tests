@@ -394,6 +394,10 @@ fn write_line(belt_rate: Rate, tables: List<Table>, bins: [Rate], packers: [Rate
       }
       """,
   )
+  write_packers(packers)
+}
+
+fn write_packers(packers: [Rate]) {
   rows = List.filled_by(packers.size, at => "P{at + 1},{packers[at]}\n")
   write_file("day/packers.csv", "packer,rate\n{rows.join("")}")
 }
@@ -1289,6 +1293,114 @@ test "another grower's crop neither tops up a part tray nor passes it on" with s
       "Japan  33    1          1           17           97",
       "Japan  33    1          100       3     97",
     ]
+  })
+}
+
+// Writes out a day with an order for 9,000 trays of each of the `ordered` sizes. Each sample is of
+// a 10,000 kg crop, and gives its numbers of fruit of size 42, 36, 33, 30 and 25, and undersize.
+fn write_five_sizes(
+  belt_rate: Rate,
+  tables: List<Table>,
+  packers: [Rate],
+  samples: [[Size; 6]],
+  ordered: [Str] = ["42", "36", "33", "30", "25"],
+) {
+  write_file(
+    "day/line.json",
+    """
+      \{
+        "belt_rate": {belt_rate},
+        "grades": ["1"],
+        "sizes": [
+          \{"name": "undersize", "from_grams": 0},
+          \{"name": "42", "from_grams": 72, "per_tray": 42},
+          \{"name": "36", "from_grams": 88, "per_tray": 36},
+          \{"name": "33", "from_grams": 102, "per_tray": 33},
+          \{"name": "30", "from_grams": 113, "per_tray": 30},
+          \{"name": "25", "from_grams": 128, "per_tray": 25}
+        ],
+        "tables": {json.encode(tables)},
+        "bins": [\{"name": "Bin", "rate": 300}]
+      }
+      """,
+  )
+  write_packers(packers)
+  write_orders([ordered.map(size => "A,{size},1,9000").join("\n")])
+
+  grams = [80, 95, 105, 120, 140, 60]
+  write_crops(List.filled_by(samples.size, crop => Block {
+    name: ["G", "H"][crop],
+    kilograms: 10_000,
+    sample: List.filled_by(grams.size, size => (samples[crop][size], grams[size])),
+  }))
+}
+
+test "five tables that each pack two or three sizes run at their best rate" with scenarios {
+  with_day(() => {
+    tables: List<Table> = [
+      Table { name: "T1", rate: 70, places: 1, sizes: ["36", "25"] },
+      Table { name: "T2", rate: 10, places: 1, sizes: ["42", "25"] },
+      Table { name: "T3", rate: 20, places: 1, sizes: ["42", "33"] },
+      Table { name: "T4", rate: 40, places: 1, sizes: ["33", "30", "25"] },
+      Table { name: "T5", rate: 60, places: 1, sizes: ["42", "36", "33"] },
+    ]
+    write_five_sizes(900, tables, packers: [10, 20, 40, 60, 70], samples: [[1, 6, 2, 4, 7, 0]])
+    expect run_command("day").stdout == """
+      Rates and flows are in fruit a minute. A * marks a packer who has to move.
+
+      == Crop 1: G ==
+      10,000 kg, about 86,206 fruit, in 7 h 11 min
+      Belt rate: 200
+      Bottleneck at 200: the table rate for size 25 grade 1 at T1
+
+      Size  Grade  Sampled  Share   Fruit
+      42    1            1   5.0%   4,310
+      36    1            6  30.0%  25,861
+      33    1            2  10.0%   8,620
+      30    1            4  20.0%  17,241
+      25    1            7  35.0%  30,172
+
+      Stage 1: 7 h 11 min, until the crop ends
+      Belt rate 200, held by the table rate for size 25 grade 1 at T1
+      Outlet  Size   Grade  Order  Flow  Rate  Packers  Switch
+      T1      25     1      A        70    70  P5
+      T2      42     1      A        10    10  P1
+      T3      33     1      A        20    20  P2
+      T4      30     1      A        40    40  P3
+      T5      36     1      A        60    60  P4
+      Bin     other  other            0   300
+
+      Packed from this crop:
+      Order  Size  Grade  Trays  Loose fruit  Trays to go
+      A      42    1        102           26        8,898
+      A      36    1        718           13        8,282
+      A      33    1        261            7        8,739
+      A      30    1        574           21        8,426
+      A      25    1      1,206           22        7,794
+
+      == Orders at the end of the day ==
+      Order  Size  Grade  Ordered  Packed  Short
+      A      42    1        9,000     102  8,898
+      A      36    1        9,000     718  8,282
+      A      33    1        9,000     261  8,739
+      A      30    1        9,000     574  8,426
+      A      25    1        9,000   1,206  7,794
+
+      """
+  })
+}
+
+test "the two common sizes get the two large tables, though few tables can trade" with scenarios {
+  with_day(() => {
+    tables: List<Table> = [
+      Table { name: "T1", rate: 180, places: 3, sizes: ["36", "33", "30"] },
+      Table { name: "T2", rate: 60, places: 1, sizes: ["42", "33", "30"] },
+      Table { name: "T3", rate: 180, places: 3, sizes: ["36", "30", "25"] },
+      Table { name: "T4", rate: 60, places: 1, sizes: ["42", "36"] },
+      Table { name: "T5", rate: 60, places: 1, sizes: ["33", "25"] },
+    ]
+    write_five_sizes(900, tables, packers: [60; 9], samples: [[1, 1, 1, 3, 3, 0]])
+    expect run_command("day").stdout.contains("in 2 h 37 min\nBelt rate: 540\n")
   })
 }
 
