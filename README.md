@@ -98,4 +98,14 @@ A *kind* is one size and grade. A *group* is the tables that are packing one kin
 - That each ordered kind is found a table and a packer whenever that can be done, and that no table is given to an order that can't get a tray.
 - The printed text, which includes the times, the switches and moves, and whether a bottleneck is put down to packers or to a table's rate. test/large.py works out the plan's figures again from the files, for a large line and a cramped one, with and without a margin, and with one load or many from each grower.
 - That leaving out any one switch or move, or all of a stage's, would slow the belt.
-- How fast the layout is, and how few people it moves. On the tests' lines, it's within 1% of the best with four tables, and uses at least 97% of the packers' speed with 30. **On other lines it can be several times slower than the best,** above all if there are about as many ordered kinds as tables, and each table can pack only a few. REVIEWS.md has an example.
+- How fast the layout is, and how few people it moves. On the tests' lines, it's within 1% of the best with four tables, and uses at least 97% of the packers' speed with 30.
+
+## How near the best rate it gets
+The hardest lines have about as many ordered kinds as tables, and tables that can each pack only a few. `PROGRAM=tmp/main test/narrow.py 500` draws 3,000 of them, with 5 to 12 tables that each pack two to four sizes. None is more than 5% below its best rate:
+
+| Lines | Number | Mean share of the best rate | Worst |
+|-|-:|-:|-:|
+| Built around a layout that uses all of the packers' speed | 2,000 | 99.9% | 95.8% |
+| Random, with packers of one speed, against an exhaustive search. Half have a margin | 1,000 | 100.0% | 98.1% |
+
+That's measured, and isn't a guarantee: the search stops after a fixed number of tries, and may give up about 5% of the rate to move fewer people. **With more than twelve such tables, it can still be far below the best.** Of 200 built lines of 20 tables (`test/narrow.py 50 20`), 12 were over 10% below it. With 40 tables 120 were, and the worst got 4% of its best rate. It was also up to 17% short on a few twelve-table lines that had 40 more packers than places.

@@ -2,6 +2,7 @@
 // positions in the line's lists, and a job is a position in the list of kinds to pack.
 part proofs/draft
 
+import random
 import ./crop { Kind }
 import ./layout { Lane }
 import ./line { Line, Packer, Rate, Table }
@@ -46,6 +47,9 @@ pub spec fn Draft.staffs_every_job(self) -> Bool {
     any station in @stations { station.works_on(job) }
   }
 }
+
+// A search may wander through drafts that leave a job with nobody, but never keeps one.
+pub spec fn Draft.is_usable(self) -> Bool { @is_sound() and @staffs_every_job() }
 
 pub spec fn Draft.is_for(self, line: Line, kinds: [Kind]) -> Bool {
   identical(@line, line) and identical(@kinds, kinds)
@@ -210,6 +214,20 @@ pub fn Draft.apply(edit self, move: Move) -> Move? {
   }
 
   move  // A swap undoes itself.
+}
+
+// The move may not be allowed.
+pub fn Draft.random_move(self, edit rng: random.Rng) -> Move {
+  packer = rng.below(@posts.size)
+  table = rng.below(@stations.size)
+  match rng.below(12) {
+    0 => :send(packer, none)
+    1..=4 => :send(packer, table)
+    5..=7 => :swap_packers(packer, rng.below(@posts.size))
+    8..=9 => :switch_table(table, rng.below(@kinds.size))
+    10 => :swap_jobs(table, rng.below(@stations.size))
+    else => :swap_lanes(table, rng.below(@stations.size))
+  }
 }
 
 fn Draft.has_room(self, table: Size) -> Bool {

@@ -2,12 +2,13 @@
 // changes at random, and keeps those that help, and early on some that don't. A common kind loads
 // its tables the most, so that's where tables and packers end up. It may miss the very best layout.
 import random
-import ./belt
+import ./breakout
 import ./crop { Kind, Mix }
+import ./demand { Demand, Need, short_job }
 import ./draft { Draft, Move, capacities_show_staffing }
 import ./layout { Lane }
-import ./line { Line, Rate }
-import ./margin { Margin, Share, peak_share }
+import ./line { Line }
+import ./margin { Margin }
 import ./seating
 
 // Switching every table and moving every packer is only worth it for this share of the belt rate.
@@ -40,11 +41,12 @@ pub fn best_lanes(
 
   homes = seating.home_tables(line, kinds, previous) else panic("the kinds fit on the line")
   start = Draft(line, kinds, homes, previous)
-  goal = Goal(line, mix, kinds, start.lanes(), margin)
+  demand = Demand(start, mix, margin)
+  goal = Goal(line, demand)
   var best = start, rng = random.new(0)
   refine(line, goal, edit best, edit rng)
 
-  // Some layouts can't be reached a move at a time, above all if the tables' abilities are narrow.
+  // A cool run stays near the previous layout, so these start afresh.
   for _ in 0..restarts {
     other_homes =
       seating.random_home_tables(line, kinds, edit rng) else panic("the kinds fit on the line")
@@ -53,12 +55,20 @@ pub fn best_lanes(
   }
 
   refine(line, goal, edit best, edit rng)
-  take_back_needless_changes(mix, margin, edit best)
+
+  fastest = breakout.fastest_draft(demand, previous, best, edit rng)
+  if demand.belt_rate(fastest) > demand.belt_rate(best) {
+    anneal(line, goal, fastest, goal.change_cost, edit best, edit rng)
+    refine(line, goal, edit best, edit rng)
+
+    // A score doesn't round the belt rate down, which on a slow line can lose more than is saved.
+    least_rate = (1.0 - cost_of_changing_everything) * F64(demand.belt_rate(fastest))
+    if F64(demand.belt_rate(best)) < least_rate { best = fastest }
+  }
+
+  take_back_needless_changes(demand, edit best)
   best.lanes()
 }
-
-// The search may wander through drafts that leave a job with nobody, but never keeps one.
-spec fn is_usable(draft: Draft) -> Bool { draft.is_sound() and draft.staffs_every_job() }
 
 // What a draft is judged by. A load is the minutes that each fruit on the belt costs, so the
 // largest load sets the belt rate.
@@ -68,12 +78,10 @@ type Goal {
   change_cost: F64,
 }
 
-fn Goal.new(line: Line, mix: Mix, kinds: [Kind], lanes: [Lane], margin: Margin?) -> Goal {
-  bin_share = peak_share(margin, belt.sampled(mix, lanes, :bins), mix.total).fraction()
-  bin_load = bin_share / F64(layout.capacity(line, lanes, :bins))
+fn Goal.new(line: Line, demand: Demand) -> Goal {
   Goal {
-    shares: kinds.map(kind => peak_share(margin, mix.count(kind), mix.total).fraction()),
-    least_load: max(1.0 / F64(line.belt_rate), bin_load),
+    shares: demand.shares.map(share => share.fraction()),
+    least_load: 1.0 / F64(demand.top_rate),
     change_cost: cost_of_changing_everything / F64(line.tables.size + line.packers.size),
   }
 }
@@ -108,8 +116,8 @@ fn Goal.score(self, draft: Draft) -> Score? {
 }
 
 fn refine(line: Line, goal: Goal, edit best: Draft, edit rng: random.Rng) {
-  proved require is_usable(best)
-  claim is_usable(best) and best.is_for(old best.line, old best.kinds)
+  proved require best.is_usable()
+  claim best.is_usable() and best.is_for(old best.line, old best.kinds)
 
   for temperature in refining_temperatures {
     anneal(line, goal, copy best, temperature * goal.change_cost, edit best, edit rng)
@@ -125,8 +133,8 @@ fn anneal(
   edit best: Draft,
   edit rng: random.Rng,
 ) {
-  proved require is_usable(draft) and is_usable(best) and draft.is_for(best.line, best.kinds)
-  claim is_usable(best) and best.is_for(old best.line, old best.kinds)
+  proved require draft.is_usable() and best.is_usable() and draft.is_for(best.line, best.kinds)
+  claim best.is_usable() and best.is_for(old best.line, old best.kinds)
 
   var score = goal.score(draft) else panic("each job starts with a packer")
   var best_score = goal.score(best)?.exact else panic("each job starts with a packer")
@@ -139,10 +147,10 @@ fn anneal(
     invariant draft.is_sound() and draft.is_for(old best.line, old best.kinds)
 
     // The best one also staffs every job.
-    invariant is_usable(best) and best.is_for(old best.line, old best.kinds)
+    invariant best.is_usable() and best.is_for(old best.line, old best.kinds)
 
     temperature *= cooling
-    undo = draft.apply(random_move(line, goal.shares.size, edit rng)) else continue
+    undo = draft.apply(draft.random_move(edit rng)) else continue
     allowance = -temperature * (1.0 - rng.float()).ln()
     if goal.score(draft) is some(next) and next.smooth <= score.smooth + allowance {
       score = next
@@ -154,38 +162,24 @@ fn anneal(
   }
 }
 
-fn random_move(line: Line, jobs: Size, edit rng: random.Rng) -> Move {
-  packer = rng.below(line.packers.size)
-  table = rng.below(line.tables.size)
-  match rng.below(12) {
-    0 => :send(packer, none)
-    1..=4 => :send(packer, table)
-    5..=7 => :swap_packers(packer, rng.below(line.packers.size))
-    8..=9 => :switch_table(table, rng.below(jobs))
-    10 => :swap_jobs(table, rng.below(line.tables.size))
-    else => :swap_lanes(table, rng.below(line.tables.size))
-  }
-}
-
 // Annealing can leave changes that gain nothing. Its smooth score favors room to spare, it doesn't
 // round the belt rate, and closing a table only pays once the last of its crew has left.
-fn take_back_needless_changes(mix: Mix, margin: Margin?, edit draft: Draft) {
-  proved require is_usable(draft)
-  claim is_usable(draft) and draft.is_for(old draft.line, old draft.kinds)
+fn take_back_needless_changes(demand: Demand, edit draft: Draft) {
+  proved require draft.is_usable()
+  claim draft.is_usable() and draft.is_for(old draft.line, old draft.kinds)
 
-  belt_rate = belt.pace(draft.line, mix, draft.lanes(), margin).belt_rate
-  shares = draft.kinds.map(kind => peak_share(margin, mix.count(kind), mix.total))
-  while take_back_a_change(shares, belt_rate, edit draft) {}
+  needs = demand.needs(demand.belt_rate(draft))
+  while take_back_a_change(needs, edit draft) {}
 }
 
-// Returns false if every way back would take the belt below this rate.
-fn take_back_a_change(shares: [Share], belt_rate: Rate, edit draft: Draft) -> Bool {
-  proved require is_usable(draft)
-  claim is_usable(draft) and draft.is_for(old draft.line, old draft.kinds)
+// Returns false if every way back would leave a job short.
+fn take_back_a_change(needs: [Need], edit draft: Draft) -> Bool {
+  proved require draft.is_usable()
+  claim draft.is_usable() and draft.is_for(old draft.line, old draft.kinds)
 
   for moves in draft.ways_back() {
     var simpler = copy draft
-    if apply_all(moves, edit simpler) and keeps_up(simpler, shares, belt_rate) {
+    if apply_all(moves, edit simpler) and short_job(simpler, needs) is none {
       draft = simpler
       return true
     }
@@ -201,19 +195,6 @@ fn apply_all(moves: [Move], edit draft: Draft) -> Bool {
 
   for move in moves {
     if draft.apply(move) is none { return false }
-  }
-
-  true
-}
-
-// Whether each job's tables can pack their share of the belt.
-fn keeps_up(draft: Draft, shares: [Share], belt_rate: Rate) -> Bool {
-  proved require draft.is_sound()
-  claim if result { draft.staffs_every_job() }
-
-  for job, capacity in draft.capacities {
-    limit = belt.rate_limit(belt_rate, capacity, shares[job].count, shares[job].total)
-    if capacity == 0 or limit < belt_rate { return false }
   }
 
   true

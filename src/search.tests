@@ -1,3 +1,4 @@
+import ./belt
 import ./fixtures { kind }
 import ./line { Table }
 import ./margin { high_share }

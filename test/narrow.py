@@ -3,7 +3,8 @@
 
 The lines have 5 to 12 tables, and as many ordered sizes or up to four fewer. Half of the crops
 follow another, so that the line is already laid out for a different mix. The best rate is known
-without the program. An argument is the number of lines to draw of each sort.
+without the program. An argument is the number of lines to draw of each sort. A second one is a
+number of tables for them all, and leaves out the sorts that need an exhaustive search.
 """
 import functools
 import itertools
@@ -20,11 +21,12 @@ from fractions import Fraction
 from pathlib import Path
 
 LINES = int(sys.argv[1]) if len(sys.argv) > 1 else 40
+TABLES = int(sys.argv[2]) if len(sys.argv) > 2 else None
 
 
 def draw_tables(rng):
     """Returns tables that can each pack two to four sizes, and one of those sizes for each."""
-    count = rng.choice([5, 7, 9, 10, 11, 12, 12, 12])
+    count = TABLES or rng.choice([5, 7, 9, 10, 11, 12, 12, 12])
     sizes = range(max(4, count - rng.choice([0, 0, 0, 1, 2, 4])))
     jobs = [*sizes, *rng.choices(sizes, k=count - len(sizes))]
     rng.shuffle(jobs)
@@ -122,9 +124,10 @@ SORTS = {
     "built, packers of 30 to 90": functools.partial(built_line, range(30, 91)),
     "built, packers of 5 to 250": functools.partial(built_line, [5, 8, 14, 25, 45, 80, 140, 250]),
     "built, packers of 1 to 4": functools.partial(built_line, range(1, 5)),
-    "random": functools.partial(random_line, []),
-    "random, with a margin": functools.partial(random_line, ["--margin", "2"]),
 }
+if not TABLES:
+    SORTS["random"] = functools.partial(random_line, [])
+    SORTS["random, with a margin"] = functools.partial(random_line, ["--margin", "2"])
 
 
 def share_of_best(sort, seed):
