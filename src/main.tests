@@ -1404,6 +1404,44 @@ test "the two common sizes get the two large tables, though few tables can trade
   })
 }
 
+// Writes out a day on one table. The order takes 33 min, and any more fruit goes to a slow bin.
+fn write_slow_bin_day(kilograms: Str = "346.4") {
+  write_file(
+    "day/line.json",
+    """
+      \{
+        "belt_rate": 900,
+        "grades": ["1"],
+        "sizes": [
+          \{"name": "undersize", "from_grams": 0},
+          \{"name": "33", "from_grams": 100, "per_tray": 33}
+        ],
+        "tables": [\{"name": "T1", "rate": 120, "places": 1}],
+        "bins": [\{"name": "Bin", "rate": 50}]
+      }
+      """,
+  )
+  write_packers([100])
+  write_orders(["A,33,1,100"])
+  write_file("day/crops.csv", "grower,kilograms\nG,{kilograms}\n")
+  write_file("day/samples.csv", "grower,grams,grade\nG,100,1\n")
+}
+
+const spans_lines = `a cell can't span lines, so a " has to be closed on its own line`
+
+test "ditto marks in neighbouring rows are refused, and don't lose the second" with scenarios {
+  (name, text) = each(
+    ("orders.csv", "order,size,grade,trays,note\nA,33,1,10,rush\nB,33,1,20,\"\nC,33,1,30,\"\n"),
+    ("crops.csv", "grower,kilograms,note\r\nG,4000,cool store\r\nG,4000,\"\r\nG,4000,\"\r\n"),
+  )
+  with_day(() => {
+    write_slow_bin_day()
+    write_file("day/{name}", text)
+    expect run_command("day")
+      == CommandResult { exit_code: 1, stderr: "laneplan: {name}, line 3: {spans_lines}\n" }
+  })
+}
+
 // Changes one byte of one file, or cuts the file off there.
 test "a damaged file gives a plan or a message" (file: File, position: u16, new_byte: u8?) {
   set_time_limit(120s)
