@@ -1442,6 +1442,41 @@ test "ditto marks in neighbouring rows are refused, and don't lose the second" w
   })
 }
 
+const csv_files: List<File> = [:packers, :orders, :crops, :samples]
+const closed_notes: List<Text> = ["", "rush", `""`, `""""`, `"wet, 4"" labels"`]
+
+// These end a line inside quotes, which a later note may or may not close.
+const open_notes: List<Text> = [`"`, `"as above`, `"4""`, "\"a\nb\"", "\"\r\n\"", "\"a\rb\""]
+
+test "notes in any file change nothing, or else the first that spans lines is named" (seed: u64) {
+  file = each(csv_files)
+  var rng = random.new(seed)
+  (ending, is_first_column) = (["\n", "\r\n"][rng.below(2)], rng.chance(0.5))
+  var rows = day[Int(file)].lines().map(row => "{row}")
+  rows.push(",".repeat(rows[0].count(",")))  // A spreadsheet's empty row may have a note too.
+
+  var text = "\u{feff}".repeat(rng.below(2)), first_open: Int? = none
+  for row in rows {
+    text.add(ending.repeat(rng.below(2)))
+    is_open = rng.chance(0.25)
+    if is_open and first_open is none { first_open = text.count("\n") + 1 }
+    note = rng.choice(if is_open { open_notes } else { closed_notes }) else panic("there are some")
+    text.add(if is_first_column { "{note},{row}{ending}" } else { "{row},{note}{ending}" })
+  }
+
+  expect plan_or_message(file, text)
+    == if first_open is some(number) {
+      "{file.file_name}, line {number}: {spans_lines}"
+    } else {
+      expected
+    }
+}
+
+// Plans the usual day, with this text in place of one of its files.
+fn plan_or_message(file: File, text: Str) -> Text {
+  plan_text(name => if name == file { text } else { day[Int(name)] }) catch e { e.message() }
+}
+
 // Changes one byte of one file, or cuts the file off there.
 test "a damaged file gives a plan or a message" (file: File, position: u16, new_byte: u8?) {
   set_time_limit(120s)
@@ -1450,12 +1485,6 @@ test "a damaged file gives a plan or a message" (file: File, position: u16, new_
   if new_byte is some(byte) { damaged[at] = byte } else { damaged.truncate(at) }
 
   _ = tasks.isolated(limits: tasks.Limits { cpu: :total(10s), memory: 1 << 28 }, () => {
-    plan_text(name => if name == file {
-      damaged.utf8_lossy()
-    } else {
-      day[Int(name)]
-    }) catch mistake {
-      mistake.message()
-    }
+    plan_or_message(file, damaged.utf8_lossy())
   })
 }
