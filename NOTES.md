@@ -15,6 +15,7 @@ None.
 9. With a margin, no outlet floods so long as its group's true share is at most its high share. Flow is never above Peak, nor Peak above Rate.
 10. A margin never changes the trays packed, and At risk is between 0 and Packed.
 11. No fruit is counted in two trays.
+12. No row of a file is lost inside another row's cell.
 
 ## Other rules that a user would notice
 - Fruit that no open order wants goes to the bins. Nothing is packed for stock, and rejects aren't kept apart from surplus fruit. A line has to have a bin.

@@ -182,6 +182,8 @@ fn read_samples(line: Line, growers: Set<Text>, text: Str) -> Map<Text, List<Sam
 
 // Columns are found by their headings, in any order or case, and other columns are ignored.
 fn rows<T: csv.Csv + Owned>(file: File, text: Str) -> List<(Place, T)> {
+  for at, line in text.lines() { _ = cells_on(Place { file, line: at + 1 }, line) }
+
   var records = List<(Place, T)>()
   {
     var reader = csv.named_reader(text, ',')
@@ -207,6 +209,19 @@ fn rows<T: csv.Csv + Owned>(file: File, text: Str) -> List<(Place, T)> {
   }
 
   records
+}
+
+// Each line has to be a whole row. CSV lets a quoted cell run on, but then a stray quote, such as a
+// ditto mark, would take in the rows below it.
+fn cells_on(place: Place, line: Str) -> List<Text> {
+  spans_lines = `a cell can't span lines, so a " has to be closed on the same line`
+  var reader = csv.reader_with_blank_lines(line, ',')
+  _ = reader.next() catch e {
+    fail place.mistake(if e.kind == :unclosed_quote { spans_lines } else { "{e.kind.message()}" })
+  }
+
+  if line.has('\r') { fail place.mistake(spans_lines) }
+  reader.row
 }
 
 fn check_names(place: Place, noun: Str, names: [Text]) {

@@ -1427,7 +1427,7 @@ fn write_slow_bin_day(kilograms: Str = "346.4") {
   write_file("day/samples.csv", "grower,grams,grade\nG,100,1\n")
 }
 
-const spans_lines = `a cell can't span lines, so a " has to be closed on its own line`
+const spans_lines = `a cell can't span lines, so a " has to be closed on the same line`
 
 test "ditto marks in neighbouring rows are refused, and don't lose the second" with scenarios {
   (name, text) = each(
@@ -1443,7 +1443,7 @@ test "ditto marks in neighbouring rows are refused, and don't lose the second" w
 }
 
 const csv_files: List<File> = [:packers, :orders, :crops, :samples]
-const closed_notes: List<Text> = ["", "rush", `""`, `""""`, `"wet, 4"" labels"`]
+const closed_notes: List<Text> = ["", `""`, "rush", `""""`, `"wet, 4"" labels"`]
 
 // These end a line inside quotes, which a later note may or may not close.
 const open_notes: List<Text> = [`"`, `"as above`, `"4""`, "\"a\nb\"", "\"\r\n\"", "\"a\rb\""]
@@ -1453,14 +1453,16 @@ test "notes in any file change nothing, or else the first that spans lines is na
   var rng = random.new(seed)
   (ending, is_first_column) = (["\n", "\r\n"][rng.below(2)], rng.chance(0.5))
   var rows = day[Int(file)].lines().map(row => "{row}")
-  rows.push(",".repeat(rows[0].count(",")))  // A spreadsheet's empty row may have a note too.
+  empty_row = ",".repeat(rows[0].count(","))  // It's only skipped if its note is blank too.
+  rows.push(empty_row)
 
   var text = "\u{feff}".repeat(rng.below(2)), first_open: Int? = none
   for row in rows {
     text.add(ending.repeat(rng.below(2)))
     is_open = rng.chance(0.25)
     if is_open and first_open is none { first_open = text.count("\n") + 1 }
-    note = rng.choice(if is_open { open_notes } else { closed_notes }) else panic("there are some")
+    harmless = if row == empty_row { closed_notes[..2] } else { closed_notes[..] }
+    note = rng.choice(if is_open { open_notes[..] } else { harmless }) else panic("there are some")
     text.add(if is_first_column { "{note},{row}{ending}" } else { "{row},{note}{ending}" })
   }
 
