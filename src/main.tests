@@ -1479,6 +1479,118 @@ fn plan_or_message(file: File, text: Str) -> Text {
   plan_text(name => if name == file { text } else { day[Int(name)] }) catch e { e.message() }
 }
 
+test "one table switches, where switching three would be no faster" with scenarios {
+  with_day(() => {
+    rates: List<Rate> = [110, 40, 50, 30, 100]
+    tables = plain_tables(rates, [1; 5])
+      .map(table => { Table { ..table, sizes: ["42", "36", "33", "30"] } })
+
+    samples: List<[Size; 6]> = [[14, 5, 11, 3, 0, 0], [9, 5, 6, 6, 0, 5]]
+    write_five_sizes(330, tables, rates, samples, ordered: ["42", "36", "33", "30"])
+    expect run_command("day").stdout == """
+      Rates and flows are in fruit a minute. A * marks a packer who has to move.
+
+      == Crop 1: G ==
+      10,000 kg, about 106,109 fruit, in 5 h 22 min
+      Belt rate: 330
+      Bottleneck at 330: the belt's top rate
+
+      Size  Grade  Sampled  Share   Fruit
+      42    1           14  42.4%  45,015
+      36    1            5  15.2%  16,077
+      33    1           11  33.3%  35,369
+      30    1            3   9.1%   9,646
+
+      Stage 1: 5 h 22 min, until the crop ends
+      Belt rate 330, held by the belt's top rate
+      Outlet  Size   Grade  Order  Flow  Rate  Packers  Switch
+      T1      33     1      A       110   110  P1
+      T2      42     1      A        40    40  P2
+      T3      36     1      A        50    50  P3
+      T4      30     1      A        30    30  P4
+      T5      42     1      A       100   100  P5
+      Bin     other  other            0   300
+
+      Packed from this crop:
+      Order  Size  Grade  Trays  Loose fruit  Trays to go
+      A      42    1      1,071           33        7,929
+      A      36    1        446           21        8,554
+      A      33    1      1,071           26        7,929
+      A      30    1        321           16        8,679
+
+      == Crop 2: H ==
+      10,000 kg, about 108,963 fruit, in 5 h 51 min
+      Belt rate: 310
+      Bottleneck at 310: the table rate for size 36 grade 1 at T3
+
+      Size       Grade  Sampled  Share   Fruit
+      undersize  1            5  16.1%  17,574
+      42         1            9  29.0%  31,634
+      36         1            5  16.1%  17,574
+      33         1            6  19.4%  21,089
+      30         1            6  19.4%  21,089
+
+      Stage 1: 5 h 51 min, until the crop ends
+      Belt rate 310, held by the table rate for size 36 grade 1 at T3
+      Outlet  Size   Grade  Order  Flow  Rate  Packers  Switch
+      T1      33     1      A        60   110  P1
+      T2      30     1      A        35    40  P2       from size 42 grade 1
+      T3      36     1      A        50    50  P3
+      T4      30     1      A        26    30  P4
+      T5      42     1      A        90   100  P5
+      Bin     other  other           50   300
+
+      Packed from this crop:
+      Order  Size  Grade  Trays  Loose fruit  Trays to go
+      A      42    1        753            8        7,176
+      A      36    1        488            6        8,066
+      A      33    1        639            2        7,290
+      A      30    1        702           29        7,977
+
+      == Orders at the end of the day ==
+      Order  Size  Grade  Ordered  Packed  Short
+      A      42    1        9,000   1,824  7,176
+      A      36    1        9,000     934  8,066
+      A      33    1        9,000   1,710  7,290
+      A      30    1        9,000   1,023  7,977
+
+      """
+  })
+}
+
+fn plain_tables(rates: [Rate], places: [Int]) -> List<Table> {
+  List.filled_by(rates.size, at => Table { name: "T{at + 1}", rate: rates[at], places: places[at] })
+}
+
+fn second_crop() -> Text {
+  plan = run_command("day").stdout
+  plan.cut_text("== Crop 2").1 else panic("the day has two crops")
+}
+
+test "tables don't trade sizes when one more packer keeps the belt at its top rate" with scenarios {
+  with_day(() => {
+    tables = plain_tables([60, 120, 60, 180, 120, 120], [1, 2, 2, 3, 1, 2])
+    packers: List<Rate> = [80, 70, 60, 80, 80, 40, 70, 70, 50]
+    write_five_sizes(440, tables, packers, samples: [[3, 3, 5, 4, 5, 0], [4, 3, 3, 5, 5, 0]])
+    plan = second_crop()
+    expect plan.contains("Belt rate: 440\n")
+    expect (plan.count("*"), plan.count("from size"), plan.count("opens")) == (1, 0, 0)
+  })
+}
+
+test "a packer isn't moved to an identical table to go on with the same size" with scenarios {
+  with_day(() => {
+    tables = plain_tables(
+      [120, 60, 120, 60, 120, 180, 120, 180, 120, 60, 120, 60],
+      [2, 1, 2, 1, 1, 2, 2, 2, 1, 1, 2, 3],
+    )
+    packers: List<Rate> = [50, 60, 50, 40, 30, 30, 30, 40, 70, 40, 50, 80, 70, 80, 60, 60, 70, 70]
+    write_five_sizes(850, tables, packers, samples: [[6, 4, 3, 2, 5, 0], [5, 4, 3, 3, 5, 0]])
+    plan = second_crop()
+    expect not (plan.contains("opens") and plan.contains("closes"))
+  })
+}
+
 // Changes one byte of one file, or cuts the file off there.
 test "a damaged file gives a plan or a message" (file: File, position: u16, new_byte: u8?) {
   set_time_limit(120s)
