@@ -286,3 +286,82 @@ test "through a day's stages, leaving out any switch or move would slow the belt
     previous = lanes
   }
 }
+
+// The floors that leave out from one to `most` of its changes. Tables are numbered first and then
+// packers, and those before `first` are left alone.
+fn Floor.leaving_out(self, before: Floor, most: Int, first: Size = 0) -> List<Floor> {
+  var floors = List<Floor>()
+  if most == 0 { return floors }
+
+  for at in first..@jobs.size + @posts.size {
+    packer = at - @jobs.size
+    floor = if packer < 0 {
+      if @jobs[at] is none or @jobs[at] == before.jobs[at] { continue }
+      @with_job(at, before.jobs[at])
+    } else {
+      if @posts[packer] is none or @posts[packer] == before.posts[packer] { continue }
+      @with_post(packer, before.posts[packer])
+    }
+
+    floors += floor.leaving_out(before, most - 1, at + 1) + [floor]
+  }
+
+  floors
+}
+
+// A table can't open without a packer moving to it, so that's never a single change.
+fn Floor.with_one_change(self, line: Line, kinds: [Kind]) -> List<Floor> {
+  var floors = List<Floor>()
+  for at, table in line.tables {
+    for packed in kinds {
+      if table.can_pack(packed) { floors.push(@with_job(at, packed)) }
+    }
+
+    for packer in 0..@posts.size { floors.push(@with_post(packer, at)) }
+  }
+
+  floors
+}
+
+// Closing a table or making a packer spare isn't a change, and nor is not doing so. So this keeps
+// on all that it can of the floor `before`, and at an overfull table the slowest who stayed go.
+fn Floor.at_its_best(take self, line: Line, before: Floor) -> Floor {
+  for table, job in before.jobs { @jobs[table] = @jobs[table] else job }
+  for packer, post in before.posts { @posts[packer] = @posts[packer] else post }
+
+  packers = List.filled_by(@posts.size, packer => packer)
+  for packer in packers.sorted_by(at => line.packers[at].rate) {
+    table = @posts[packer] else continue
+    is_overfull = @posts.count(post => post == table) > line.tables[table].places
+    if is_overfull and before.posts[packer] == table { @posts[packer] = none }
+  }
+
+  self
+}
+
+// With a top rate a little under the packers' total, many layouts are equally fast.
+test "a stage is slower without any three of its changes, or with one in place of them all" {
+  set_time_limit(120s)
+  var rng = random.new(each(0..80))
+  tables = rng.between(5, 12)
+  var line = random_line(edit rng, tables, rng.between(tables, 2 * tables))
+  line.belt_rate = line.packers.sum(packer => packer.rate) * rng.between(60, 95) / 100
+  margin = margins[rng.below(margins.size)]
+  var previous = List<Lane>()
+  for count in [4, 4, 3, 4] {
+    kinds = first_kinds(count)
+    mix = fixtures.mix(List.filled_by(4, _ => rng.between(10, 30)))
+    lanes = best_lanes(line, mix, kinds, previous, margin)
+    (before, after) = (Floor(line, previous), Floor(line, lanes))
+    var simpler = after.leaving_out(before, most: 3)
+    has_several_changes = after.leaving_out(before, most: 1).size > 1
+    if has_several_changes { simpler += before.with_one_change(line, kinds) }
+
+    rate = after.belt_rate(line, mix, kinds, margin)
+    for floor in simpler {
+      expect floor.at_its_best(line, before).belt_rate(line, mix, kinds, margin) < rate
+    }
+
+    previous = lanes
+  }
+}
