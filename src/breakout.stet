@@ -6,7 +6,7 @@
 // short the more it counts, until it takes another's table or packer, and that one has to look.
 import random
 import ./demand { Demand, Need, short_job }
-import ./draft { Draft }
+import ./draft { Draft, capacities_show_staffing }
 import ./layout { Lane }
 import ./seating
 
@@ -49,7 +49,8 @@ fn outrun(demand: Demand, take draft: Draft, edit fastest: Draft, edit rng: rand
   for _ in 0..rounds_per_attempt {
     needs = needs_to_outrun(demand, fastest) else return
     lessen_shortfall(needs, weights, edit draft, edit rng)
-    if short_job(draft, needs) is none { fastest = copy draft }
+    proof capacities_show_staffing(draft)
+    if short_job(draft.capacities, needs) is none { fastest = copy draft }
 
     for job, capacity in draft.capacities {
       if capacity < needs[job] { weights[job] *= weight_growth }

@@ -1,7 +1,7 @@
 // What a stage's fruit asks of a draft's tables, in exact whole numbers.
 import ./belt
 import ./crop { Mix }
-import ./draft { Draft, capacities_show_staffing }
+import ./draft { Draft }
 import ./layout
 import ./margin { Margin, Share, peak_share }
 
@@ -42,11 +42,12 @@ pub fn Demand.needs(self, belt_rate: Int) -> List<Need> {
 }
 
 // The first job whose tables can't take what they have to, if there is one.
-pub fn short_job(draft: Draft, needs: [Need]) -> Size? {
-  proved require draft.is_sound()
-  claim if result is none { draft.staffs_every_job() } by { capacities_show_staffing(draft) }
+pub fn short_job(capacities: [Int], needs: [Need]) -> Size? {
+  claim if result is none {
+    every capacity in capacities { capacity > 0 }
+  }
 
-  for job, capacity in draft.capacities {
+  for job, capacity in capacities {
     if capacity < needs[job] { return job }
   }
 

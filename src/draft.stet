@@ -29,8 +29,8 @@ pub type Draft {
   pub readonly line: read Line,
   pub readonly kinds: [Kind],
   stations: List<Station>,
-  posts: List<Size?>,  // each packer's table
-  previous_posts: List<Size?>,
+  pub readonly posts: List<Size?>,  // each packer's table
+  pub readonly previous_posts: List<Size?>,
   pub readonly capacities: List<Int>,  // for each job
   pub readonly changes: Int,  // the tables switched and packers moved since the previous layout
 }
@@ -317,60 +317,13 @@ fn Draft.tally(edit self, table: Size, sign: Int) {
   if @stations[table].previous_job != job { @changes += sign }
 }
 
-// Ways to take back changes since the previous layout, largest first. Each is a list of moves that
-// leaves fewer tables switched or packers at a new table. It may not be allowed.
-pub fn Draft.ways_back(self) -> List<List<Move>> {
-  var ways = List<List<Move>>()
-  for table in 0..@stations.size { ways += @ways_back_for_table(table) }
-  for packer in 0..@posts.size { ways += @ways_back_for_packer(packer) }
-  if ways.is_empty() { ways } else { [@all_the_way_back()] + ways }
+// It's none if the table is idle.
+pub fn Draft.job(self, table: Size) -> Size? {
+  if @stations[table].crew_size > 0 { @stations[table].job } else { none }
 }
 
-// Restores the previous layout, with its finished tables closed.
-fn Draft.all_the_way_back(self) -> List<Move> {
-  var moves = List.filled_by(@posts.size, packer => Move.send(packer, none))
-  for table, station in @stations {
-    job = station.previous_job else continue
-    moves.push(:switch_table(table, job))
-    for packer in packers_at(@previous_posts, table) { moves.push(:send(packer, table)) }
-  }
-
-  moves
-}
-
-fn Draft.ways_back_for_table(self, table: Size) -> List<List<Move>> {
-  if not @stations[table].has_switched() { return [] }
-  job = @stations[table].previous_job
-    else return [packers_at(@posts, table).map(packer => Move.send(packer, none))]
-
-  var ways: List<List<Move>> = [[:switch_table(table, job)]]
-  for other, station in @stations {
-    if station.job == job and station.has_switched() { ways.push([:swap_jobs(table, other)]) }
-  }
-
-  ways
-}
-
-fn Draft.ways_back_for_packer(self, packer: Size) -> List<List<Move>> {
-  if @posts[packer] is none or not @has_moved(packer) { return [] }
-
-  var ways = List<List<Move>>()
-  if @previous_posts[packer] is some(table) and @stations[table].crew_size > 0 {
-    ways.push([:send(packer, table)])
-    for other in packers_at(@posts, table) {
-      if @has_moved(other) { ways.push([:swap_packers(packer, other)]) }
-    }
-  }
-
-  ways.push([:send(packer, none)])
-  ways
-}
-
-fn Station.has_switched(self) -> Bool { @crew_size > 0 and @job != @previous_job }
-
-fn packers_at(posts: [Size?], table: Size) -> List<Int> {
-  List.filled_by(posts.size, packer => packer).filter(packer => posts[packer] == table)
-}
+// It's none if the table was idle, or its kind is finished.
+pub fn Draft.previous_job(self, table: Size) -> Size? { @stations[table].previous_job }
 
 pub fn Draft.lanes(self) -> List<Lane> {
   proved require @is_sound()

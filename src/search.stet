@@ -3,9 +3,10 @@
 // its tables the most, so that's where tables and packers end up. It may miss the very best layout.
 import random
 import ./breakout
+import ./changes
 import ./crop { Kind, Mix }
-import ./demand { Demand, Need, short_job }
-import ./draft { Draft, Move, capacities_show_staffing }
+import ./demand { Demand }
+import ./draft { Draft, capacities_show_staffing }
 import ./layout { Lane }
 import ./line { Line }
 import ./margin { Margin }
@@ -66,7 +67,7 @@ pub fn best_lanes(
     if F64(demand.belt_rate(best)) < least_rate { best = fastest }
   }
 
-  take_back_needless_changes(demand, edit best)
+  changes.take_back_needless(demand, edit best)
   best.lanes()
 }
 
@@ -160,42 +161,4 @@ fn anneal(
       _ = draft.apply(undo) else panic("a move can be undone")
     }
   }
-}
-
-// Annealing can leave changes that gain nothing. Its smooth score favors room to spare, it doesn't
-// round the belt rate, and closing a table only pays once the last of its crew has left.
-fn take_back_needless_changes(demand: Demand, edit draft: Draft) {
-  proved require draft.is_usable()
-  claim draft.is_usable() and draft.is_for(old draft.line, old draft.kinds)
-
-  needs = demand.needs(demand.belt_rate(draft))
-  while take_back_a_change(needs, edit draft) {}
-}
-
-// Returns false if every way back would leave a job short.
-fn take_back_a_change(needs: [Need], edit draft: Draft) -> Bool {
-  proved require draft.is_usable()
-  claim draft.is_usable() and draft.is_for(old draft.line, old draft.kinds)
-
-  for moves in draft.ways_back() {
-    var simpler = copy draft
-    if apply_all(moves, edit simpler) and short_job(simpler, needs) is none {
-      draft = simpler
-      return true
-    }
-  }
-
-  false
-}
-
-// Stops and returns false at a move that isn't allowed.
-fn apply_all(moves: [Move], edit draft: Draft) -> Bool {
-  proved require draft.is_sound()
-  claim draft.is_sound() and draft.is_for(old draft.line, old draft.kinds)
-
-  for move in moves {
-    if draft.apply(move) is none { return false }
-  }
-
-  true
 }
