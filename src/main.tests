@@ -1591,6 +1591,50 @@ test "a packer isn't moved to an identical table to go on with the same size" wi
   })
 }
 
+// The bins get 164 or 165 fruit, and a tenth of the first stage's time would be 165.
+test "a stage names the bottleneck only if it lasts a tenth as long as the longest" with scenarios {
+  (kilograms, fruit, bottleneck) = each(
+    ("346.4", "3,464", "100: the packers for size 33 grade 1 at T1"),
+    ("346.5", "3,465", "50: the bins"),
+  )
+  with_day(() => {
+    write_slow_bin_day(kilograms)
+    expect run_command("day").stdout == """
+      Rates and flows are in fruit a minute. A * marks a packer who has to move.
+
+      == Crop 1: G ==
+      {kilograms} kg, about {fruit} fruit, in 36 min
+      Belt rate: 50 to 100
+      Bottleneck at {bottleneck}
+
+      Size  Grade  Sampled   Share  Fruit
+      33    1            1  100.0%  {fruit}
+
+      Stage 1: 33 min, until A (size 33 grade 1) is full
+      Belt rate 100, held by the packers for size 33 grade 1 at T1
+      Outlet  Size   Grade  Order  Flow  Rate  Packers  Switch
+      T1      33     1      A       100   100  P1
+      Bin     other  other            0    50
+
+      Stage 2: 3 min, until the crop ends
+      Belt rate 50, held by the bins
+      Outlet  Size   Grade  Order  Flow  Rate  Packers  Switch
+      T1      idle                                      closes
+      Bin     other  other           50    50
+      Spare packers: P1
+
+      Packed from this crop:
+      Order  Size  Grade  Trays  Loose fruit  Trays to go
+      A      33    1        100            0            0
+
+      == Orders at the end of the day ==
+      Order  Size  Grade  Ordered  Packed  Short
+      A      33    1          100     100      0
+
+      """
+  })
+}
+
 // Changes one byte of one file, or cuts the file off there.
 test "a damaged file gives a plan or a message" (file: File, position: u16, new_byte: u8?) {
   set_time_limit(120s)

@@ -31,6 +31,13 @@ diff first out
 expect_exit 0 "$PROGRAM" --margin 2 "$(dirname "$0")/../example"
 expect_text out 'Margin: 2.00 standard errors'
 
+# This order fills 6 s before the first crop ends, and only then do the bins hold the belt.
+cp -r "$(dirname "$0")/../example" brief
+sed 's/,1500$/,1119/' "$(dirname "$0")/../example/orders.csv" > brief/orders.csv
+expect_exit 0 "$PROGRAM" brief
+expect_text out 'Belt rate: 600 to '
+expect_text out 'Bottleneck at 742: the packers for size 36 grade 1 at T3'
+
 expect_exit 2 "$PROGRAM" missing
 expect_text err 'no such file or folder'
 
