@@ -1,5 +1,6 @@
 import random
 import ./belt { Pace }
+import ./fixtures
 import ./line { Rate }
 import ./schedule { Span }
 
@@ -38,4 +39,32 @@ test "however a crop is cut into stages, its time is the nearest minute" (seed: 
   }
 
   expect (F64(printed) - exact).abs() <= 0.5 + 1e-9  // The sum of floats may be off by that much.
+}
+
+// Each stage lasts whole seconds, and is held by a size that's named for its position.
+test "a crop's bottleneck is the first at the lowest rate of those that last" (seed: u64) {
+  var rng = random.new(seed)
+  lengths = [1, 9, 10, 11, 99, 100, 101, 1000]
+  seconds = List.filled_by(rng.between(1, 6), _ => lengths[rng.below(lengths.size)])
+  rates = seconds.map(_ => 60 * rng.between(1, 4))
+  var stages = List.filled_by(rates.size, at => stage(seconds[at] * rates[at] / 60, rates[at]))
+  for at in 0..stages.size {
+    stages[at].pace.bottleneck = :outlets(:tables(fixtures.kind("{at}")))
+  }
+
+  crop = Crop { grower: "G", kilograms: 1, fruit: 1, mix: fixtures.mix([1]) }
+  heading = crop_heading(1, CropPlan { crop, stages, fillings: [] }).lines()
+  [rate, named, _] = numbers_in(heading[3]) else panic("it has a rate, a size and a grade")
+  longest = seconds.max() else panic("there's a stage")
+  expect rate == rates[named] and seconds[named] * 10 >= longest
+  for at in 0..stages.size {
+    if seconds[at] * 10 >= longest { expect (rate, named) <= (rates[at], at) }
+  }
+
+  range = numbers_in(heading[2])
+  expect range.first() == rates.min() and range.last() == rates.max()
+}
+
+fn numbers_in(row: Str) -> List<Int> {
+  row.words().filter_map(word => word.trim_suffix(":").to_int())
 }

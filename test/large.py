@@ -221,7 +221,7 @@ def check_crop(grower, kilograms, text, to_go, part_trays, unpacked):
             assert re.search(rf"^{size} +{grade} .*% +{low} +{high} ", text, re.M), (grower, size)
 
     spans, got = serve(fruit, shares, to_go, part_trays)
-    seconds, belt_rates = 0, []
+    ran = []  # each stage's seconds, belt rate and bottleneck
     for stage, (span, serving, full) in zip(text.split("\nStage ")[1:], spans, strict=True):
         belt_rate = check_stage(stage, shares, sample_size)
         assert {row[3] for row in rows_of(stage, "T") if row[1] != "idle"} == serving, stage
@@ -230,11 +230,13 @@ def check_crop(grower, kilograms, text, to_go, part_trays, unpacked):
         heading = stage.splitlines()[0]
         assert span > 0 and f": {time_text(took)}, until " in heading, stage
         assert re.findall(r"O\d+", heading) == full, stage
-        seconds += took
-        belt_rates.append(belt_rate)
+        ran.append((took, belt_rate, re.search("held by (.*)", stage)[1]))
 
-    assert f"about {fruit:,} fruit, in {time_text(seconds)}\n" in text, grower
-    assert f"\nBottleneck at {min(belt_rates)}: " in text, grower
+    times = [took for took, _, _ in ran]
+    assert f"about {fruit:,} fruit, in {time_text(sum(times))}\n" in text, grower
+    lasting = [(rate, held_by) for took, rate, held_by in ran if took >= max(times) / 10]
+    rate, held_by = min(lasting, key=lambda stage: stage[0])
+    assert f"\nBottleneck at {rate}: {held_by}\n" in text, grower
 
     expected = []
     unpacked.update({kind: int(fruit * share) for kind, share in shares.items()})
