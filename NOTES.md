@@ -34,7 +34,7 @@ None.
 - Switches and changes of grower take no time in the plan.
 - It isn't a change to close a table or to make a packer spare, so either may be done to save one. A table whose switch is left out keeps its kind, or closes if that's finished, and a packer whose move is left out stays put, or is spare.
 - A change may be passed up if it gains little: changing everything has to gain about 5%, and each change its share of that. Packers who wouldn't speed it up by that share may be left spare, even in the day's first stage.
-- A crop's bottleneck is that of its slowest stage. If the belt's top rate ties with an outlet, the belt is named. Of outlets that tie, only one group is named: the bins, or else the kind whose table is listed first.
+- If the belt's top rate ties with an outlet, the belt is named. Of outlets that tie, only one group is named: the bins, or else the kind whose table is listed first.
 - An order that can't be filled is reported as short, and isn't an error.
 - The same files always give the same plan.
 - Names have to match exactly, apart from spaces around a CSV cell. Rows of crops.csv with the same name are one grower's loads, and each has to weigh at least one fruit.

@@ -22,6 +22,8 @@ For each crop, it prints the belt rate, the bottleneck, the mix of fruit, the tr
 
 Flow is the fruit a minute that an outlet gets, rounded up, and Rate is what it can take. A * marks a packer who moves. Fruit that no table is packing goes to the bins.
 
+A crop's bottleneck is that of its slowest stage, or the earliest in a tie. A stage that lasts under a tenth as long as the crop's longest, by exact times, is passed over, though it still counts in the crop's range of belt rates.
+
 A *change* is a table that switches or opens, or a packer with a *. Leaving out any one, two or three of a stage's changes would slow the belt or break a rule, and a stage never makes several where a single one would be as fast. **The very fewest changes aren't promised:** a quite different layout may be as fast with fewer.
 
 ## Several loads from one grower
@@ -99,7 +101,7 @@ A *kind* is one size and grade. A *group* is the tables that are packing one kin
 **Only tested:**
 - Reading the files, which includes giving each crop its own grower's sample.
 - That each ordered kind is found a table and a packer whenever that can be done, and that no table is given to an order that can't get a tray.
-- The printed text, which includes the times, the switches and moves, and whether a bottleneck is put down to packers or to a table's rate. test/large.py works out the plan's figures again from the files, for a large line and a cramped one, with and without a margin, and with one load or many from each grower.
+- The printed text, which includes the times, the switches and moves, which stage names a crop's bottleneck, and whether a bottleneck is put down to packers or to a table's rate. test/large.py works out the plan's figures again from the files, for a large line and a cramped one, with and without a margin, and with one load or many from each grower.
 - That leaving out up to three of a stage's changes, or all of them, would slow the belt, and that no single change would do in place of several.
 - How fast the layout is, and how few people it moves. On the tests' lines, it's within 1% of the best with four tables, and uses at least 97% of the packers' speed with 30.
 

@@ -40,12 +40,24 @@ fn crop_heading(number: Int, planned: CropPlan) -> Text {
   fastest = planned.stages.max_by(stage => stage.pace.belt_rate) else panic("a crop has a stage")
   (low, high) = (slowest.pace.belt_rate, fastest.pace.belt_rate)
   rates = if low == high { "{low}" } else { "{low} to {high}" }
+  held = bottleneck_stage(planned.stages)
   kilograms = crop.kilograms.text().without_trailing_zeros().with_commas()
 
   sentence("== Crop {number}: {crop.grower} ==")
     + sentence("{kilograms} kg, about {crop.fruit.with_commas()} fruit, in {time(planned.stages)}")
     + sentence("Belt rate: {rates}")
-    + sentence("Bottleneck at {low}: {bottleneck(slowest)}")
+    + sentence("Bottleneck at {held.pace.belt_rate}: {bottleneck(held)}")
+}
+
+// The slowest stage that isn't brief, and the earliest in a tie.
+fn bottleneck_stage(stages: [Stage]) -> Stage {
+  lasting = stages.filter(stage => not stages.any(other => lasts_under_a_tenth_of(stage, other)))
+  lasting.min_by(stage => stage.pace.belt_rate) else panic("the longest stage isn't brief")
+}
+
+// A stage lasts its fruit over its belt rate. Here the fractions are multiplied out.
+fn lasts_under_a_tenth_of(stage: Stage, other: Stage) -> Bool {
+  10 * i128(stage.span.fruit) * other.pace.belt_rate < i128(other.span.fruit) * stage.pace.belt_rate
 }
 
 fn mix_table(line: Line, crop: Crop, margin: Margin?) -> Text {
