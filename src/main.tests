@@ -1635,6 +1635,51 @@ test "a stage names the bottleneck only if it lasts a tenth as long as the longe
   })
 }
 
+test "a packer who is listed again with a non-breaking space is refused" with scenarios {
+  with_day(() => {
+    write_slow_bin_day()
+    write_file("day/packers.csv", "packer,rate\nP1,100\nP1\u{a0},100\n")
+    expect run_command("day") == CommandResult {
+      exit_code: 1,
+      stderr: "laneplan: packers.csv, line 3: packer \"P1\" is listed twice\n",
+    }
+  })
+}
+
+test "non-breaking spaces may be around a heading, a name or a number" with scenarios {
+  with_day(() => {
+    write_slow_bin_day()
+    write_file("day/packers.csv", "packer,rate\u{a0}\n\u{a0} P1,100\u{a0}\n\u{a0},\n")
+    write_file("day/crops.csv", "grower,kilograms,note\nG\u{a0},100,\"wet, 4\"\" labels\"\n")
+    expect run_command("day").stdout == """
+      Rates and flows are in fruit a minute. A * marks a packer who has to move.
+
+      == Crop 1: G ==
+      100 kg, about 1,000 fruit, in 10 min
+      Belt rate: 100
+      Bottleneck at 100: the packers for size 33 grade 1 at T1
+
+      Size  Grade  Sampled   Share  Fruit
+      33    1            1  100.0%  1,000
+
+      Stage 1: 10 min, until the crop ends
+      Belt rate 100, held by the packers for size 33 grade 1 at T1
+      Outlet  Size   Grade  Order  Flow  Rate  Packers  Switch
+      T1      33     1      A       100   100  P1
+      Bin     other  other            0    50
+
+      Packed from this crop:
+      Order  Size  Grade  Trays  Loose fruit  Trays to go
+      A      33    1         30           10           70
+
+      == Orders at the end of the day ==
+      Order  Size  Grade  Ordered  Packed  Short
+      A      33    1          100      30     70
+
+      """
+  })
+}
+
 // Changes one byte of one file, or cuts the file off there.
 test "a damaged file gives a plan or a message" (file: File, position: u16, new_byte: u8?) {
   set_time_limit(120s)
