@@ -1680,6 +1680,29 @@ test "non-breaking spaces may be around a heading, a name or a number" with scen
   })
 }
 
+fn padding(edit rng: random.Rng) -> Text {
+  List.filled_by(rng.below(4), _ => ["\u{a0}", " ", "\t"][rng.below(3)]).join("")
+}
+
+test "spaces of either sort around any cell or heading change nothing" (seed: u64) {
+  file = each(csv_files)
+  var rng = random.new(seed), text = ""
+  for row in day[Int(file)].lines() {
+    cells = row.split(',').map(cell => {
+      padded = "{padding(edit rng)}{cell}{padding(edit rng)}"
+      if rng.chance(0.3) { "\"{padded}\"" } else { padded }
+    })
+
+    text.add("{cells.join(",")}\n")
+  }
+
+  expect plan_or_message(file, text) == expected
+}
+
+test "a non-breaking space inside a name is kept" {
+  expect plan_or_message(:packers, day[1].replace("Bo", "Bo\u{a0}Li")).contains("Bo\u{a0}Li\n")
+}
+
 // Changes one byte of one file, or cuts the file off there.
 test "a damaged file gives a plan or a message" (file: File, position: u16, new_byte: u8?) {
   set_time_limit(120s)
