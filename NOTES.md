@@ -1,7 +1,7 @@
 # Notes
 
 ## Open questions
-None.
+- Should names that only look alike count as one? The ticket on five faults covers a non-breaking space around a cell. One inside a name, or another Unicode space such as U+202F or U+200B around it, still makes a different name, so a packer who is listed both ways is taken for two people.
 
 ## Rules that must always hold
 1. No table or bin is sent fruit faster than it can take it, and the belt never runs above its top rate.
@@ -37,5 +37,5 @@ None.
 - If the belt's top rate ties with an outlet, the belt is named. Of outlets that tie, only one group is named: the bins, or else the kind whose table is listed first.
 - An order that can't be filled is reported as short, and isn't an error.
 - The same files always give the same plan.
-- Names have to match exactly, apart from spaces around a CSV cell. Rows of crops.csv with the same name are one grower's loads, and each has to weigh at least one fruit.
+- Names have to match exactly, apart from spaces, non-breaking spaces and tabs around a CSV cell. Rows of crops.csv with the same name are one grower's loads, and each has to weigh at least one fruit.
 - So that the arithmetic is exact, weights have at most three decimal places. Rates, a fruit's grams and the fruit in a tray go up to a million, and a crop's kilograms and an order's trays up to a billion.

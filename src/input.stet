@@ -182,11 +182,10 @@ fn read_samples(line: Line, growers: Set<Text>, text: Str) -> Map<Text, List<Sam
 
 // Columns are found by their headings, in any order or case, and other columns are ignored.
 fn rows<T: csv.Csv + Owned>(file: File, text: Str) -> List<(Place, T)> {
-  for at, line in text.lines() { _ = cells_on(Place { file, line: at + 1 }, line) }
-
+  trimmed = with_cells_trimmed(file, text)
   var records = List<(Place, T)>()
   {
-    var reader = csv.named_reader(text, ',')
+    var reader = csv.named_reader(trimmed, ',')
     reader.rename_columns(name => name.trim().lower_ascii())
     for column in csv.column_names<T>() {
       if not reader.names.has(column) {
@@ -197,7 +196,7 @@ fn rows<T: csv.Csv + Owned>(file: File, text: Str) -> List<(Place, T)> {
     while reader.next() {
       // A spreadsheet saves an empty row as a line of commas.
       if reader.row.all(cell => cell.is_blank()) { continue }
-      record = reader.decode<T>(csv.RecordOptions { trim_cells: true })
+      record = reader.decode<T>()
       records.push((Place { file, line: reader.line }, record))
     }
   } catch e {
@@ -209,6 +208,30 @@ fn rows<T: csv.Csv + Owned>(file: File, text: Str) -> List<(Place, T)> {
   }
 
   records
+}
+
+// The library's own trimming leaves non-breaking spaces, which pasted text often has. Every row
+// stays on its line, so that messages can name it.
+fn with_cells_trimmed(file: File, text: Str) -> Text {
+  var trimmed = ""
+  for at, line in text.lines() {
+    cells = cells_on(Place { file, line: at + 1 }, line)
+    csv.add_exact_row(edit trimmed, cells.map(cell => trim_spaces(cell)), ',')
+  }
+
+  trimmed
+}
+
+const spaces = ascii_set(" \t")
+const non_breaking_space = "\u{a0}"
+
+fn trim_spaces(cell: Str) -> Text {
+  var rest = cell
+  loop {
+    inner = rest.trim_chars(spaces).trim_prefix(non_breaking_space).trim_suffix(non_breaking_space)
+    if inner.size == rest.size { return rest }
+    rest = inner
+  }
 }
 
 // Each line has to be a whole row. CSV lets a quoted cell run on, but then a stray quote, such as a
