@@ -29,35 +29,59 @@ pub fn take_back_needless(demand: Demand, edit draft: Draft) {
 fn needed_changes(draft: Draft, needs: [Need]) -> List<Change> {
   var unchanged = Trial(draft, [])
   short = short_job(unchanged.capacities, needs) else return []
-  changes = after_leaving_out(draft, needs)
+
+  var changes = changes_in(draft)
+  while fewer_changes(draft, changes, needs) is some(fewer) { changes = fewer }
   if changes.size == 1 { return changes }
 
   for change in single_changes_for(short, draft) {
-    unchanged.make(change)
-    if unchanged.meets(needs) { return [change] }
-    unchanged.take_back(change)
+    if unchanged.can_replace([], change, needs) { return [change] }
   }
 
   changes
 }
 
-// The draft's changes, once no more can be left out.
-fn after_leaving_out(draft: Draft, needs: [Need]) -> List<Change> {
-  var changes = changes_in(draft), count = 1
-  while count <= most_left_out {
-    var trial = Trial(draft, changes)
-
-    // Leaving out a change that takes nothing from any job can't make up for leaving out another.
-    candidates = changes.filter(change => count == 1 or trial.may_take_from_a_job(change))
-    if trial.needless_among(candidates, count, needs) is some(needless) {
-      changes.retain(change => not needless.has(change))
-      count = 1
-    } else {
-      count += 1
+fn fewer_changes(draft: Draft, changes: [Change], needs: [Need]) -> List<Change>? {
+  var trial = Trial(draft, changes)
+  for first in changes {
+    for second in changes {
+      direct = shortcut(first, second, draft) else continue
+      if trial.can_replace([first, second], direct, needs) {
+        return without(changes, [first, second]) + [direct]
+      }
     }
   }
 
-  changes
+  for count in 1..=most_left_out {
+    // Leaving out a change that takes nothing from any job can't make up for leaving out another.
+    candidates = changes.filter(change => count == 1 or trial.may_take_from_a_job(change))
+    needless = trial.needless_among(candidates, count, needs) else continue
+    return without(changes, needless)
+  }
+
+  none
+}
+
+fn without(changes: [Change], left_out: [Change]) -> List<Change> {
+  changes.filter(change => not left_out.has(change))
+}
+
+// If the second change only fills the gap that the first leaves, its table or packer could take on
+// the first one's new work instead.
+fn shortcut(first: Change, second: Change, draft: Draft) -> Change? {
+  match (first, second) {
+    (:switch(table, job), :switch(other, gap)) if draft.previous_job(table) == gap => {
+      is_able = draft.line.tables[other].can_pack(draft.kinds[job])
+      if is_able and draft.previous_job(other) != job { :switch(other, job) } else { none }
+    }
+    (:move(packer, table), :move(other, gap))
+      if draft.previous_posts[packer] == gap => if draft.previous_posts[other] != table {
+        :move(other, table)
+      } else {
+        none
+      }
+    else => none
+  }
 }
 
 fn changes_in(draft: Draft) -> List<Change> {
@@ -134,6 +158,16 @@ fn Trial.new(draft: Draft, changes: [Change]) -> Trial {
 }
 
 fn Trial.meets(self, needs: [Need]) -> Bool { short_job(@capacities, needs) is none }
+
+// Whether it would meet the needs with `instead` in place of some changes. It's left as it was.
+fn Trial.can_replace(edit self, changes: [Change], instead: Change, needs: [Need]) -> Bool {
+  for change in changes { @take_back(change) }
+  @make(instead)
+  is_enough = @meets(needs)
+  @take_back(instead)
+  for change in changes { @make(change) }
+  is_enough
+}
 
 // Finds `count` of the candidates that the trial can do without, and leaves it as it was.
 fn Trial.needless_among(

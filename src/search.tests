@@ -365,3 +365,43 @@ test "a stage is slower without any three of its changes, or with one in place o
     previous = lanes
   }
 }
+
+// The floors where a packer or a table stays as it was, and the one that took over goes instead.
+fn Floor.with_a_shortcut(self, line: Line, before: Floor) -> List<Floor> {
+  var floors = List<Floor>()
+  for packer, post in @posts {
+    was = before.posts[packer]
+    if post is none or was is none or post == was { continue }
+
+    for other, theirs in @posts {
+      if theirs == was and before.posts[other] != was {
+        floors.push(@with_post(packer, was).with_post(other, post))
+      }
+    }
+  }
+
+  for table, was in before.jobs {
+    job = @jobs[table] else continue
+    if was is none or was == job { continue }
+
+    for other, theirs in @jobs {
+      if theirs == was and before.jobs[other] != was and line.tables[other].can_pack(job) {
+        floors.push(@with_job(table, was).with_job(other, job))
+      }
+    }
+  }
+
+  floors
+}
+
+test "on a large line, no packer or table makes way for one that could have gone instead" {
+  set_time_limit(120s)
+  var rng = random.new(each(0..6))
+  line = Line { ..random_line(edit rng, 40, 60), belt_rate: 10_000 }
+  (kinds, mix) = (first_kinds(4), fixtures.mix([10, 20, 30, 40]))
+  previous = best_lanes(line, fixtures.mix([40, 30, 20, 10]), kinds, [])
+  after = Floor(line, best_lanes(line, mix, kinds, previous))
+  for floor in after.with_a_shortcut(line, Floor(line, previous)) {
+    expect floor.belt_rate(line, mix, kinds, none) < after.belt_rate(line, mix, kinds, none)
+  }
+}
