@@ -114,4 +114,6 @@ The hardest lines have about as many ordered kinds as tables, and tables that ca
 | Built around a layout that uses all of the packers' speed | 2,000 | 99.9% | 95.8% |
 | Random, with packers of one speed, against an exhaustive search. Half have a margin | 1,000 | 100.0% | 98.1% |
 
-That's measured, and isn't a guarantee: the search stops after a fixed number of tries, and may give up about 5% of the rate to move fewer people. **With more than twelve such tables, it can still be far below the best.** Of 200 built lines of 20 tables (`test/narrow.py 50 20`), 12 were over 10% below it. With 40 tables 120 were, and the worst got 4% of its best rate. It was also up to 17% short on a few twelve-table lines that had 40 more packers than places.
+That's measured, and isn't a guarantee. The search stops after a fixed number of tries, and may give up about 5% of the rate to move fewer people. Two limits are known:
+- **With more than twelve such tables, it can still be far below the best.** Of 200 built lines of 20 tables (`test/narrow.py 50 20`), 12 were over 10% below it. With 40 tables 120 were, and the worst got 4% of its best rate.
+- Dozens of packers who have no place waste its tries. In a trial of 1,800 lines of up to twelve tables, with up to 40 slow packers to spare, 4 were over 10% below the best, and the worst by 17%. With up to ten to spare, none of 3,600 was.
