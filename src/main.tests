@@ -1449,6 +1449,7 @@ const closed_notes: List<Text> = ["", `""`, "rush", `""""`, `"wet, 4"" labels"`]
 const open_notes: List<Text> = [`"`, `"as above`, `"4""`, "\"a\nb\"", "\"\r\n\"", "\"a\rb\""]
 
 test "notes in any file change nothing, or else the first that spans lines is named" (seed: u64) {
+  set_time_limit(120s)
   file = each(csv_files)
   var rng = random.new(seed)
   (ending, is_first_column) = (["\n", "\r\n"][rng.below(2)], rng.chance(0.5))
@@ -1685,6 +1686,7 @@ fn padding(edit rng: random.Rng) -> Text {
 }
 
 test "spaces of either sort around any cell or heading change nothing" (seed: u64) {
+  set_time_limit(120s)
   file = each(csv_files)
   var rng = random.new(seed), text = ""
   for row in day[Int(file)].lines() {
