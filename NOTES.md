@@ -1,21 +1,14 @@
 # Notes
 
-## Open questions
-- Should names that only look alike count as one? The ticket on five faults covers a non-breaking space around a cell. One inside a name, or another Unicode space such as U+202F or U+200B around it, still makes a different name, so a packer who is listed both ways is taken for two people.
-
 ## Rules that must always hold
-1. No table or bin is sent fruit faster than it can take it, and the belt never runs above its top rate.
+1. No table or bin is sent fruit faster than it can take it, and the belt never runs above its top rate. With a margin, that holds so long as each group's true share is at most its high share. Every printed flow is the exact one rounded up, and Flow is never above Peak, nor either of them above Rate.
 2. Every kind of fruit has somewhere to go, even one that wasn't in the sample.
-3. A table packs one size and grade at a time, and only one that it's able to. Nobody works at two tables at once, and no table has more packers than places.
+3. A table packs one kind at a time, and only one that it's able to. Nobody works at two tables at once, and no table has more packers than places.
 4. Each sampled fruit falls in exactly one size band.
-5. An order counts only whole trays, and never gets more than it asked for.
+5. No fruit is counted in two trays. A crop's stages add up to its fruit, and an order counts only whole trays, made from its own part tray and the stages in which a table packs for it. It never gets more than it asked for.
 6. Different growers' fruit is never mixed in a tray, so a part tray is only topped up if the very next crop is the same grower's.
-7. Every printed flow is that outlet's exact flow rounded up, and is never above its rate.
-8. An order's trays come only from its own part tray and the stages in which a table packs its kind for it, and a crop's stages add up to its fruit.
-9. With a margin, no outlet floods so long as its group's true share is at most its high share. Flow is never above Peak, nor Peak above Rate.
-10. A margin never changes the trays packed, and At risk is between 0 and Packed.
-11. No fruit is counted in two trays.
-12. No row of a file is lost inside another row's cell.
+7. A margin never changes the trays packed, and At risk is between 0 and Packed.
+8. No row of a file is lost inside another row's cell.
 
 ## Other rules that a user would notice
 - Fruit that no open order wants goes to the bins. Nothing is packed for stock, and rejects aren't kept apart from surplus fruit. A line has to have a bin.

@@ -64,6 +64,7 @@ Copy example/ and edit its five files. Every rate is in whole fruit a minute.
 - A table has a top `rate`, and `places` for packers. It packs as fast as its packers add up to, within that rate. If it lists `sizes` or `grades`, it can pack only those.
 - A bin has a `rate`. It takes any mix of fruit, and needs no packer.
 - Spaces around a CSV cell or heading are ignored, whether they're ordinary or non-breaking (U+00A0). In a quoted cell, they have to be inside the quotes.
+- Names that only look alike are different names. A non-breaking space inside a name, or another Unicode space such as U+202F or U+200B around it, makes a new one, so a packer who is listed both ways is taken for two people.
 - Other columns in a CSV file, such as notes, are ignored. **No cell may span lines,** even a heading or a note, since it could hide the rows below it. So a ditto mark (`"`) is refused, with the file and the line where its row starts. A cell may still be quoted within one line, as in `"wet, 4"" labels"`.
 
 It exits with 1 for a mistake in a file, 2 for a wrong argument or a file that can't be read, 3 if the plan couldn't be written, and 141 if a pipe closed early. It only reads that folder, and follows no link out of it. The files have to be UTF-8. A day of 20 crops and 100 orders, on 40 tables with 60 packers, takes about 5 seconds.
