@@ -1,14 +1,7 @@
-import ./fixtures { kind }
-import ./line { Table }
+import ./fixtures { kind, lanes_for }
 
-// Three tables, whose packers can do 120, 60 and 50 fruit a minute.
 fn three_tables(belt_rate: Rate = 1000, bin_rate: Rate = 1000) -> Line {
-  tables = List.filled_by(3, at => Table { name: "T{at}", rate: 200, places: 1 })
-  fixtures.line(tables, [120, 60, 50], belt_rate, bin_rate)
-}
-
-fn lanes_for(line: Line, sizes: [Str]) -> List<Lane> {
-  List.filled_by(sizes.size, at => Lane(line.tables[at], kind(sizes[at]), [line.packers[at]]))
+  fixtures.line(fixtures.tables(3), packers: [120, 60, 50], belt_rate, bin_rate)
 }
 
 fn pace_for(line: Line, counts: [Int], sizes: [Str]) -> Pace {

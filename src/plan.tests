@@ -1,22 +1,10 @@
-import ./fixtures { kind }
+import ./fixtures { crop, kind, order }
 import ./line { Table }
-import ./orders { Trays }
 
-fn four_tables() -> Line {
-  tables = List.filled_by(4, at => Table { name: "T{at}", rate: 100, places: 1 })
-  fixtures.line(tables, [50, 50, 50, 50])
-}
-
-fn crop(fruit: Size, counts: [Int], grower: Str = "G") -> Crop {
-  Crop { grower, kilograms: 1, fruit, mix: fixtures.mix(counts) }
-}
-
-fn order(size: Str, trays: Trays) -> Order {
-  Order { name: size, kind: kind(size), per_tray: 10, trays }
-}
+const four_tables: Line = fixtures.line(fixtures.tables(4), [50; 4])
 
 test "when an order is full, its tables switch and the belt speeds up" {
-  plan = plan_day(four_tables(), [crop(1000, [1, 1])], [order("A", 10), order("B", 99)])
+  plan = plan_day(four_tables, [crop(1000, [1, 1])], [order("A", 10), order("B", 99)])
   stages = plan.crops[0].stages
   expect stages.map(stage => Int(stage.pace.belt_rate)) == [200, 400]
   expect stages[1].lanes.all(lane => lane.kind == kind("B"))
@@ -24,7 +12,7 @@ test "when an order is full, its tables switch and the belt speeds up" {
 }
 
 test "with a margin, the belt slows, and each flow keeps its sampled share" {
-  plan = plan_day(four_tables(), [crop(1000, [40, 60])], [order("A", 99)], margin: 2)
+  plan = plan_day(four_tables, [crop(1000, [40, 60])], [order("A", 99)], margin: 2)
   stage = plan.crops[0].stages[0]
   expect stage.pace.belt_rate == 400
   expect stage.lane_flows == [40, 40, 40, 40] and stage.bin_flows == [240]
@@ -32,7 +20,7 @@ test "with a margin, the belt slows, and each flow keeps its sampled share" {
 }
 
 test "two growers' part trays don't add up to a whole one" {
-  plan = plan_day(four_tables(), [crop(19, [1]), crop(19, [1], "H")], [order("A", 3)])
+  plan = plan_day(four_tables, [crop(19, [1]), crop(19, [1], "H")], [order("A", 3)])
   expect plan.crops.all(planned => planned.fillings[0].trays() == 1)
   expect plan.still_open == [order("A", 1)]
 }
@@ -44,23 +32,23 @@ fn Plan.packed_for(self, order: Size) -> List<(Int, Int)> {
 }
 
 test "a grower's next load tops up a part tray, and leaves one in its turn" {
-  plan = plan_day(four_tables(), [crop(19, [1]), crop(19, [1]), crop(2, [1])], [order("A", 9)])
+  plan = plan_day(four_tables, [crop(19, [1]), crop(19, [1]), crop(2, [1])], [order("A", 9)])
   expect plan.packed_for(0) == [(1, 9), (2, 8), (1, 0)]
 }
 
 test "a part tray that the next load doesn't finish is written off" {
-  plan = plan_day(four_tables(), [crop(15, [1]), crop(4, [1]), crop(15, [1])], [order("A", 9)])
+  plan = plan_day(four_tables, [crop(15, [1]), crop(4, [1]), crop(15, [1])], [order("A", 9)])
   expect plan.packed_for(0)[2] == (1, 5) and plan.still_open == [order("A", 7)]
 }
 
 test "a part tray isn't kept through another grower's crop, even one with none of its kind" {
   crops = [crop(19, [1]), crop(50, [0, 1], "H"), crop(19, [1])]
-  expect plan_day(four_tables(), crops, [order("A", 9)]).packed_for(0) == [(1, 9), (0, 0), (1, 9)]
+  expect plan_day(four_tables, crops, [order("A", 9)]).packed_for(0) == [(1, 9), (0, 0), (1, 9)]
 }
 
 // The first load has no size A. In the second, that order has the only table for 40 fruit.
 test "an order with a part tray still waits for those above it" {
-  line = fixtures.line(four_tables().tables[..1], [50])
+  line = fixtures.line(fixtures.tables(1), [50])
   (fruit, trays) = each((41, 0), (42, 1))
   plan = plan_day(line, [crop(19, [0, 1]), crop(fruit, [1, 1])], [order("A", 2), order("B", 9)])
   expect plan.crops[1].stages[0].span == Span { fruit: 40, serving: [0] }
@@ -69,19 +57,19 @@ test "an order with a part tray still waits for those above it" {
 
 test "an order that's carried through three crops keeps its kind and its size of tray" {
   crops = [crop(50, [1, 1]), crop(100, [1, 3], "H"), crop(1000, [1, 1], "I")]
-  plan = plan_day(four_tables(), crops, [order("B", 20), order("A", 99)])
+  plan = plan_day(four_tables, crops, [order("B", 20), order("A", 99)])
   expect plan.crops.map(planned => Int(planned.fillings[0].trays())) == [2, 7, 11]
   expect plan.still_open == [order("B", 0), order("A", 45)]
 }
 
 test "an order that one crop filled takes nothing from the next" {
-  plan = plan_day(four_tables(), [crop(30, [1]), crop(30, [1])], [order("A", 3)])
+  plan = plan_day(four_tables, [crop(30, [1]), crop(30, [1])], [order("A", 3)])
   expect plan.crops[1].stages.size == 1 and plan.crops[1].stages[0].lanes.is_empty()
 }
 
 test "the lanes stay as they are for the next order of a kind, and for a crop like the last" {
   orders = [order("A", 5), order("A", 999), order("B", 999)]
-  plan = plan_day(four_tables(), [crop(1000, [3, 1]), crop(1000, [3, 1])], orders)
+  plan = plan_day(four_tables, [crop(1000, [3, 1]), crop(1000, [3, 1])], orders)
   stages = plan.crops.flat_map(planned => planned.stages)
   expect stages.size == 3 and stages.all(stage => stage.lanes == stages[0].lanes)
 }
@@ -89,14 +77,14 @@ test "the lanes stay as they are for the next order of a kind, and for a crop li
 // With a margin of 2, the low share for 20 of 100 fruit is 13.2%, and for 80 it's 70.9%.
 test "an order's trays are at risk if it wouldn't get them at the low shares" {
   crops = [crop(1000, [20, 80])]
-  plan = plan_day(four_tables(), crops, [order("A", 15), order("B", 70), order("A", 9)], margin: 2)
+  plan = plan_day(four_tables, crops, [order("A", 15), order("B", 70), order("A", 9)], margin: 2)
   expect plan.still_open == [order("A", 0), order("B", 0), order("A", 4)]
   expect plan.at_risk == [2, 0, 5]
 }
 
 test "an order that a later crop would make up is safe, and the one below it bears the risk" {
   crops = [crop(1000, [20, 80]), crop(1000, [20, 80])]
-  expect plan_day(four_tables(), crops, [order("A", 15), order("A", 99)], margin: 2).at_risk
+  expect plan_day(four_tables, crops, [order("A", 15), order("A", 99)], margin: 2).at_risk
     == [0, 14]
 }
 
@@ -104,12 +92,12 @@ test "an order that a later crop would make up is safe, and the one below it bea
 test "the day of low shares has its own part trays, and keeps growers apart too" {
   (grower, at_risk) = each(("G", 1), ("H", 2))
   crops = [crop(120, [20, 80]), crop(120, [20, 80], grower)]
-  plan = plan_day(four_tables(), crops, [order("A", 9)], margin: 2)
+  plan = plan_day(four_tables, crops, [order("A", 9)], margin: 2)
   expect plan.still_open == [order("A", 5)] and plan.at_risk[0] == at_risk
 }
 
 test "an order that would get more at the low shares has none at risk" {
-  line = fixtures.line(four_tables().tables[..1], [50])
+  line = fixtures.line(fixtures.tables(1), [50])
   plan = plan_day(line, [crop(60, [20, 80])], [order("A", 2), order("B", 9)], margin: 2)
   expect plan.still_open == [order("A", 1), order("B", 9)] and plan.at_risk == [1, 0]
 }

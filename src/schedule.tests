@@ -1,21 +1,11 @@
-import ./fixtures { kind }
+import ./fixtures { order }
 import ./line { Table }
-import ./orders { Trays }
 
-fn line_of(tables: Size, packers: Size) -> Line {
-  fixtures.line(
-    List.filled_by(tables, at => Table { name: "T{at}", rate: 100, places: 1 }),
-    List.filled(packers, 50),
-  )
-}
-
-fn order(size: Str, trays: Trays) -> Order {
-  Order { name: size, kind: kind(size), per_tray: 10, trays }
-}
+const roomy_line: Line = fixtures.line(fixtures.tables(3), [50; 3])
 
 // Half of the fruit is of size A, and a quarter each of B and C.
 fn run(line: Line, fruit: Size, orders: [Order]) -> Schedule {
-  schedule(line, Crop { grower: "G", kilograms: 1, fruit, mix: fixtures.mix([2, 1, 1]) }, orders)
+  schedule(line, fixtures.crop(fruit, [2, 1, 1]), orders)
 }
 
 fn span(fruit: Size, serving: [Size]) -> Span { Span { fruit, serving } }
@@ -23,30 +13,32 @@ fn span(fruit: Size, serving: [Size]) -> Span { Span { fruit, serving } }
 fn Schedule.trays(self) -> List<Int> { @fillings.map(filling => Int(filling.trays())) }
 
 test "a span ends each time an order is full" {
-  planned = run(line_of(3, 3), 1000, [order("A", 10), order("B", 10), order("C", 99)])
+  planned = run(roomy_line, 1000, [order("A", 10), order("B", 10), order("C", 99)])
   expect planned.spans == [span(200, [0, 1, 2]), span(200, [1, 2]), span(600, [2])]
   expect planned.trays() == [10, 10, 25]
 }
 
 test "orders that fill together end one span, and the rest of the crop serves none" {
-  planned = run(line_of(3, 3), 1000, [order("A", 10), order("B", 5)])
+  planned = run(roomy_line, 1000, [order("A", 10), order("B", 5)])
   expect planned.spans == [span(200, [0, 1]), span(800, [])]
 }
 
 test "with one table, or one packer, orders are served as they're listed" {
-  line = if each(true, false) { line_of(1, 3) } else { line_of(3, 1) }
+  (tables, packers) = each((1, 3), (3, 1))
+  line = fixtures.line(fixtures.tables(tables), List.filled(packers, 50))
   planned = run(line, 1000, [order("A", 10), order("B", 10), order("A", 99)])
   expect planned.spans == [span(200, [0]), span(400, [1]), span(400, [2])]
   expect planned.trays() == [10, 10, 20]
 }
 
 test "two orders of one kind take turns, even if there are tables to spare" {
-  expect run(line_of(3, 3), 1000, [order("A", 30), order("A", 30)]).trays() == [30, 20]
+  expect run(roomy_line, 1000, [order("A", 30), order("A", 30)]).trays() == [30, 20]
 }
 
 test "no table is kept for an order that's full, or that can't get a whole tray" {
   orders = [order("A", 0), order("D", 5), order("B", 5), order("A", 5)]
-  expect run(line_of(1, 1), 39, orders).spans == [span(39, [3])]
+  line = fixtures.line(fixtures.tables(1), [50])
+  expect run(line, 39, orders).spans == [span(39, [3])]
 }
 
 test "an order that no table can pack doesn't hold up the others" {
@@ -83,8 +75,8 @@ test "the trays match a model that runs each fruit" (
     needs_choice = serving.any(at => quarters[at] / 40 == wanted[at].1)
   }
 
-  expect run(line_of(tables, 3), Int(fruit) + 1, orders).trays()
-    == quarters.map(count => count / 40)
+  line = fixtures.line(fixtures.tables(tables), [50; 3])
+  expect run(line, Int(fruit) + 1, orders).trays() == quarters.map(count => count / 40)
 }
 
 fn quarters_of(size: Few) -> Int { [2, 1, 1, 0][size] }

@@ -1,18 +1,14 @@
 import ./belt
-import ./fixtures { kind }
+import ./fixtures { kind, lanes_for }
 import ./line { Table }
 import ./margin { high_share }
-
-fn alike_tables(count: Size, places: Int = 1) -> List<Table> {
-  List.filled_by(count, at => Table { name: "T{at}", rate: 200, places })
-}
 
 fn first_kinds(count: Size) -> List<Kind> { fixtures.sizes[..count].map(size => kind(size)) }
 
 fn tables_for(lanes: [Lane], size: Str) -> Int { lanes.count(lane => lane.kind == kind(size)) }
 
 test "a common size gets more tables" {
-  line = fixtures.line(alike_tables(6), List.filled(6, 50))
+  line = fixtures.line(fixtures.tables(6), List.filled(6, 50))
   mix = fixtures.mix([3, 2, 1])
   lanes = best_lanes(line, mix, first_kinds(3), [])
   expect [tables_for(lanes, "A"), tables_for(lanes, "B"), tables_for(lanes, "C")] == [3, 2, 1]
@@ -34,15 +30,14 @@ test "with a margin, a rare kind gets a table that it wouldn't need without one"
 }
 
 test "packers who wouldn't speed up the belt are left spare" {
-  line = fixtures.line(alike_tables(6), List.filled(6, 50), belt_rate: 200)
+  line = fixtures.line(fixtures.tables(6), List.filled(6, 50), belt_rate: 200)
   expect best_lanes(line, fixtures.mix([1, 1]), first_kinds(2), []).size == 4
 }
 
 test "when a kind is finished its table switches, and nobody else is moved" {
-  line = fixtures.line(alike_tables(5), List.filled(5, 50))
+  line = fixtures.line(fixtures.tables(5), List.filled(5, 50))
   mix = fixtures.mix([2, 3, 1])
-  sizes = ["B", "C", "A", "B", "A"]
-  previous = List.filled_by(5, at => Lane(line.tables[at], kind(sizes[at]), [line.packers[at]]))
+  previous = lanes_for(line, ["B", "C", "A", "B", "A"])
   var expected = copy previous
   expected[1] = Lane(line.tables[1], kind("B"), [line.packers[1]])
   expect best_lanes(line, mix, first_kinds(2), previous) == expected
@@ -153,9 +148,8 @@ test "with a margin, 97% of the packers' speed goes to the high shares" {
 }
 
 test "when a kind is finished and the belt can't go faster, its packers are let go" {
-  line = fixtures.line(alike_tables(3), List.filled(3, 50), belt_rate: 100)
-  sizes = ["A", "B", "B"]
-  previous = List.filled_by(3, at => Lane(line.tables[at], kind(sizes[at]), [line.packers[at]]))
+  line = fixtures.line(fixtures.tables(3), List.filled(3, 50), belt_rate: 100)
+  previous = lanes_for(line, ["A", "B", "B"])
   expect best_lanes(line, fixtures.mix([1, 2]), first_kinds(1), previous) == previous[..1]
 }
 
@@ -177,7 +171,7 @@ test "on a large line, finishing a small kind leaves most packers where they are
 }
 
 test "a finished kind's table closes, and doesn't switch to help one that's keeping up" {
-  line = fixtures.line(alike_tables(10, places: 3), List.filled(20, 50), belt_rate: 200)
+  line = fixtures.line(fixtures.tables(10, places: 3), List.filled(20, 50), belt_rate: 200)
   previous = [
     Lane(line.tables[0], kind("A"), line.packers[..2]),
     Lane(line.tables[1], kind("B"), line.packers[2..5]),

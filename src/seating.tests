@@ -1,29 +1,28 @@
 import ./fixtures { kind }
 
-fn line_of(abilities: [List<Text>], packers: Size) -> Line {
-  tables = List.filled_by(abilities.size, at => {
-    Table { name: "T{at}", rate: 100, places: 1, sizes: abilities[at] }
-  })
-
+// It has a table for each list of sizes.
+fn line_that_packs(abilities: [List<Text>], packers: Size) -> Line {
+  var tables = fixtures.tables(abilities.size)
+  for at, sizes in abilities { tables[at].sizes = sizes }
   fixtures.line(tables, List.filled(packers, 50))
 }
 
 test "a kind leaves a table to the one that has no other" {
-  line = line_of([["A", "B"], ["A"]], 2)
+  line = line_that_packs([["A", "B"], ["A"]], 2)
   previous = [Lane(line.tables[0], kind("A"), [line.packers[0]])]
   expect home_tables(line, [kind("A")], previous) == [0]
   expect home_tables(line, [kind("A"), kind("B")], previous) == [1, 0]
 }
 
 test "a kind stays at its table if it can" {
-  line = line_of([["A", "B"], ["A", "B"]], 2)
+  line = line_that_packs([["A", "B"], ["A", "B"]], 2)
   previous = [Lane(line.tables[1], kind("A"), [line.packers[0]])]
   expect home_tables(line, [kind("A"), kind("B")], previous) == [1, 0]
 }
 
 test "each kind needs a packer" {
-  expect home_tables(line_of([["A"], ["B"]], 1), [kind("A"), kind("B")], []) is none
-  expect home_tables(line_of([], 0), [], []) == []
+  expect home_tables(line_that_packs([["A"], ["B"]], 1), [kind("A"), kind("B")], []) is none
+  expect home_tables(line_that_packs([], 0), [], []) == []
 }
 
 test "three kinds are seated exactly when it can be done, whatever three tables can pack" {
@@ -37,7 +36,7 @@ test "three kinds are seated exactly when it can be done, whatever three tables 
       [0, 1, 2].all(table => abilities[table].has(order[table..table + 1]))
     })
 
-    line = line_of(abilities, 3)
+    line = line_that_packs(abilities, 3)
     kinds = sizes.map(size => kind(size))
     expect (home_tables(line, kinds, []) is not none) == can_be_done
 
