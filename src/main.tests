@@ -3,126 +3,36 @@ import json
 import random
 import tasks
 import server/scenarios { CommandResult, run_command, start_command, write_file }
+import ./day { Day, worked_day, worked_plan }
 import ./line { Bin, Rate, Table }
 
-const line_json = """
-  \{
-    "belt_rate": 500,
-    "grades": ["1"],
-    "sizes": [
-      \{"name": "small", "from_grams": 0},
-      \{"name": "36", "from_grams": 90, "per_tray": 36},
-      \{"name": "30", "from_grams": 110, "per_tray": 30},
-      \{"name": "25", "from_grams": 130, "per_tray": 25}
-    ],
-    "tables": [
-      \{"name": "T1", "rate": 50, "places": 1, "sizes": ["36", "30"]},
-      \{"name": "T2", "rate": 100, "places": 1, "sizes": ["36"]}
-    ],
-    "bins": [\{"name": "Bin", "rate": 400}]
+// Plays the scene on a simulated machine, which has the day's files in day/.
+fn with_day(day: Day, scene: fn()) {
+  scenarios.run(main, autostart: false, () => {
+    for file in File.all { write_file("day/{file.file_name}", day.text_of(file)) }
+    scene()
+  })
+}
+
+// Runs the real main. The test has to be `with scenarios`.
+pub fn run(day: Day, arguments: Str = "day") -> CommandResult {
+  var outcome: CommandResult? = none
+  with_day(day, () => { outcome = run_command(arguments) })
+  outcome else panic("the scene was played")
+}
+
+// This needs no machine, so it's quick enough for tests that draw many days.
+pub fn plan_for(day: Day) -> Text { plan_text(file => day.text_of(file)) }
+
+// Plans the worked day, with this text in place of one of its files.
+pub fn plan_or_message(file: File, text: Str) -> Text {
+  plan_text(name => if name == file { text } else { worked_day.text_of(name) }) catch e {
+    e.message()
   }
-  """
-
-const day: List<Text> = [
-  line_json,
-  "packer,rate\nAna,60\nBo,80\n",
-  "order,size,grade,trays\nJP,36,1,100\nES,30,1,10\nKR,25,1,5\n",
-  "grower,kilograms\nHill,400\n",
-  "grower,grams,grade\nHill,80,1\nHill,100,1\nHill,100,1\nHill,120,1\n",
-]
-
-fn with_day(scene: fn()) {
-  scenarios.run(
-    main,
-    autostart: false,
-    files: [
-      ("day/line.json", day[0]),
-      ("day/packers.csv", day[1]),
-      ("day/orders.csv", day[2]),
-      ("day/crops.csv", day[3]),
-      ("day/samples.csv", day[4]),
-    ],
-    scene,
-  )
-}
-
-// Worked by hand. Half of the 4,000 fruit are size 36, so Bo's 80 a minute allow a belt rate
-// of 160. ES needs 300 fruit, which takes 1,200 of the crop. Then both tables pack size 36, 130 a
-// minute.
-const expected = """
-  Rates and flows are in fruit a minute. A * marks a packer who has to move.
-
-  == Crop 1: Hill ==
-  400 kg, about 4,000 fruit, in 18 min
-  Belt rate: 160 to 260
-  Bottleneck at 160: the packers for size 36 grade 1 at T2
-
-  Size   Grade  Sampled  Share  Fruit
-  small  1            1  25.0%  1,000
-  36     1            2  50.0%  2,000
-  30     1            1  25.0%  1,000
-
-  Stage 1: 8 min, until ES (size 30 grade 1) is full
-  Belt rate 160, held by the packers for size 36 grade 1 at T2
-  Outlet  Size   Grade  Order  Flow  Rate  Packers  Switch
-  T1      30     1      ES       40    50  Ana
-  T2      36     1      JP       80    80  Bo
-  Bin     other  other           40   400
-
-  Stage 2: 11 min, until the crop ends
-  Belt rate 260, held by the packers for size 36 grade 1 at T1, T2
-  Outlet  Size   Grade  Order  Flow  Rate  Packers  Switch
-  T1      36     1      JP       50    50  Ana      from size 30 grade 1
-  T2      36     1      JP       80    80  Bo
-  Bin     other  other          130   400
-
-  Packed from this crop:
-  Order  Size  Grade  Trays  Loose fruit  Trays to go
-  JP     36    1         55           20           45
-  ES     30    1         10            0            0
-
-  == Orders at the end of the day ==
-  Order  Size  Grade  Ordered  Packed  Short
-  JP     36    1          100      55     45
-  ES     30    1           10      10      0
-  KR     25    1            5       0      5  no table can pack it
-
-  """
-
-test "a day's plan is printed" with scenarios {
-  with_day(() => {
-    expect run_command("day") == CommandResult { stdout: expected }
-  })
-}
-
-test "with no packers, everything goes to the bins" with scenarios {
-  with_day(() => {
-    write_file("day/packers.csv", "packer,rate\n")
-    plan = run_command("day").stdout
-    expect plan.contains("Belt rate: 400\nBottleneck at 400: the bins\n")
-    expect plan.contains("T1      idle\n") and plan.contains("No trays are packed from this crop.")
-  })
-}
-
-test "a spare packer is named, and a table can be the bottleneck" with scenarios {
-  with_day(() => {
-    write_file("day/packers.csv", "packer,rate\nAna,200\nBo,10\nCy,200\n")
-    plan = run_command("day").stdout
-    expect plan.contains("Spare packers: Bo\n")
-    expect plan.contains("Belt rate 300, held by the table rate for size 36 grade 1 at T1, T2\n")
-  })
-}
-
-test "a name can't send codes to the terminal" with scenarios {
-  with_day(() => {
-    write_file("day/orders.csv", day[2].replace("ES", "\u{1b}[2J"))
-    plan = run_command("day").stdout
-    expect plan.contains("[2J") and not plan.contains("\u{1b}")
-  })
 }
 
 test "a mistake exits with 1, a missing file with 2, and neither prints a plan" with scenarios {
-  with_day(() => {
+  with_day(worked_day, () => {
     write_file("day/crops.csv", "grower,kilograms\nHill,400\nVale,300\n")
     expect run_command("day") == CommandResult {
       exit_code: 1,
@@ -139,7 +49,7 @@ test "a mistake exits with 1, a missing file with 2, and neither prints a plan" 
 }
 
 test "a reader that goes away ends the tool with 141" with scenarios {
-  with_day(() => {
+  with_day(worked_day, () => {
     process = start_command("day")
     process.close_output()
     expect process.wait_for_exit(1m) == 141
@@ -421,7 +331,7 @@ fn write_crops(blocks: [Block]) {
 }
 
 test "a margin slows the belt, and adds Low, High, Peak and At risk" with scenarios {
-  with_day(() => {
+  with_day(worked_day, () => {
     tables = [Table { name: "T1", rate: 100, places: 1 }]
     write_line(900, tables, bins: [600], packers: [60])
     write_orders(["Japan-1,33,1,500"])
@@ -459,7 +369,7 @@ test "a margin slows the belt, and adds Low, High, Peak and At risk" with scenar
 }
 
 test "the lanes are chosen for the high shares" with scenarios {
-  with_day(() => {
+  with_day(worked_day, () => {
     tables = [
       Table { name: "T1", rate: 200, places: 2, sizes: ["33"] },
       Table { name: "T2", rate: 30, places: 1 },
@@ -508,7 +418,7 @@ test "the lanes are chosen for the high shares" with scenarios {
 }
 
 test "bins that no sampled fruit goes to can be the bottleneck" with scenarios {
-  with_day(() => {
+  with_day(worked_day, () => {
     tables = [Table { name: "T1", rate: 300, places: 1 }]
     write_line(900, tables, bins: [20, 9], packers: [300])
     write_orders(["Japan-1,33,1,500"])
@@ -547,7 +457,7 @@ test "bins that no sampled fruit goes to can be the bottleneck" with scenarios {
 
 test "a table may be at exactly its rate at a high share, and the belt wins the tie"
     with scenarios {
-  with_day(() => {
+  with_day(worked_day, () => {
     tables = [Table { name: "T1", rate: 100, places: 1 }]
     write_line(200, tables, bins: [600], packers: [100])
     write_orders(["Japan-1,33,1,500"])
@@ -585,7 +495,7 @@ test "a table may be at exactly its rate at a high share, and the belt wins the 
 }
 
 test "trays are at risk over the whole day, and not crop by crop" with scenarios {
-  with_day(() => {
+  with_day(worked_day, () => {
     tables = [Table { name: "T1", rate: 100, places: 1, sizes: ["33", "30"] }]
     write_line(900, tables, bins: [600], packers: [60])
     write_orders(["Japan-1,33,1,40", "Korea-2,30,1,90", "Spain-3,33,1,400", "China-4,36,1,10"])
@@ -665,7 +575,7 @@ test "trays are at risk over the whole day, and not crop by crop" with scenarios
 }
 
 test "an order that can't get a tray at its low share has them all at risk" with scenarios {
-  with_day(() => {
+  with_day(worked_day, () => {
     tables = [Table { name: "T1", rate: 100, places: 1 }]
     write_line(900, tables, bins: [600], packers: [60])
     write_orders(["Spain-3,36,1,5", "Korea-2,30,1,300"])
@@ -704,7 +614,7 @@ test "an order that can't get a tray at its low share has them all at risk" with
 }
 
 test "a margin can come before or after the folder, and is printed with two places" with scenarios {
-  with_day(() => {
+  with_day(worked_day, () => {
     (given, printed) = each(("0.01", "0.01"), ("1.5", "1.50"), ("5", "5.00"))
     after = run_command("day --margin {given}")
     expect after.stdout.lines()[1] == "Margin: {printed} standard errors"
@@ -713,7 +623,7 @@ test "a margin can come before or after the folder, and is printed with two plac
 }
 
 test "a wrong margin exits with 2, and prints no plan" with scenarios {
-  with_day(() => {
+  with_day(worked_day, () => {
     for given in ["0", "0.00", "-1", "5.01", "1.645", "0.001", "two", "nan", "2%", "1,5", ""] {
       refusal = run_command("day --margin {given}")
       expect refusal.exit_code == 2 and refusal.stdout == "" and refusal.stderr.contains("margin")
@@ -722,7 +632,7 @@ test "a wrong margin exits with 2, and prints no plan" with scenarios {
 }
 
 test "an idle table has no peak" with scenarios {
-  with_day(() => {
+  with_day(worked_day, () => {
     write_file("day/orders.csv", "order,size,grade,trays\nES,30,1,10\n")
     expect run_command("day --margin 1").stdout.contains("""
       Outlet  Size   Grade  Order  Flow  Peak  Rate  Packers  Switch
@@ -766,7 +676,7 @@ fn write_loads(
 }
 
 test "two loads of 50 give 1 tray with 17 loose, and then 2 with 1 loose" with scenarios {
-  with_day(() => {
+  with_day(worked_day, () => {
     write_loads("Ridge,5\nRidge,5\n")
     stdout = """
       Rates and flows are in fruit a minute. A * marks a packer who has to move.
@@ -817,7 +727,7 @@ test "two loads of 50 give 1 tray with 17 loose, and then 2 with 1 loose" with s
 }
 
 test "a load that only just finishes a part tray gets a table" with scenarios {
-  with_day(() => {
+  with_day(worked_day, () => {
     write_loads("Ridge,5\nRidge,1.6\n")
     stdout = """
       Rates and flows are in fruit a minute. A * marks a packer who has to move.
@@ -868,7 +778,7 @@ test "a load that only just finishes a part tray gets a table" with scenarios {
 }
 
 test "a part tray waits for one crop only" with scenarios {
-  with_day(() => {
+  with_day(worked_day, () => {
     write_loads("Ridge,5\nRidge,1.5\nRidge,5\n")
     stdout = """
       Rates and flows are in fruit a minute. A * marks a packer who has to move.
@@ -936,7 +846,7 @@ test "a part tray waits for one crop only" with scenarios {
 }
 
 test "a part tray fills its order sooner, and nothing passes to the next order" with scenarios {
-  with_day(() => {
+  with_day(worked_day, () => {
     write_loads("Ridge,5\nRidge,6\n", orders: "Japan,33,1,2\nSpain,33,1,5\n")
     stdout = """
       Rates and flows are in fruit a minute. A * marks a packer who has to move.
@@ -995,7 +905,7 @@ test "a part tray fills its order sooner, and nothing passes to the next order" 
 }
 
 test "part of a fruit isn't carried" with scenarios {
-  with_day(() => {
+  with_day(worked_day, () => {
     write_loads("Ridge,9.9\nRidge,9.9\n", samples: "Ridge,100,1\nRidge,100,2\n")
     stdout = """
       Rates and flows are in fruit a minute. A * marks a packer who has to move.
@@ -1048,7 +958,7 @@ test "part of a fruit isn't carried" with scenarios {
 }
 
 test "each row of an order has its own part tray" with scenarios {
-  with_day(() => {
+  with_day(worked_day, () => {
     write_loads(
       "Ridge,100\nRidge,60\nRidge,50\n",
       samples: "Ridge,100,1\nRidge,100,1\nRidge,100,1\nRidge,100,2\n",
@@ -1136,7 +1046,7 @@ test "each row of an order has its own part tray" with scenarios {
 }
 
 test "with a margin, part trays are topped up at the low shares too" with scenarios {
-  with_day(() => {
+  with_day(worked_day, () => {
     write_loads(
       "Ridge,95\nRidge,95\n",
       samples: "Ridge,100,1\n".repeat(20) + "Ridge,100,2\n".repeat(80),
@@ -1193,7 +1103,7 @@ test "with a margin, part trays are topped up at the low shares too" with scenar
 }
 
 test "a grower's loads may be together or apart" with scenarios {
-  with_day(() => {
+  with_day(worked_day, () => {
     write_loads(
       "Ridge,6.6\nValley,6.6\nRidge,5\nRidge,2\n",
       samples: "Ridge,100,1\nValley,100,1\nValley,100,2\n",
@@ -1284,7 +1194,7 @@ test "a grower's loads may be together or apart" with scenarios {
 }
 
 test "another grower's crop neither tops up a part tray nor passes it on" with scenarios {
-  with_day(() => {
+  with_day(worked_day, () => {
     write_loads("Ridge,5\nValley,5\nRidge,5\n", samples: "Ridge,100,1\nValley,100,1\n")
     plan = run_command("day").stdout
     expect plan.lines().filter(row => row.starts_with("Japan")) == [
@@ -1336,7 +1246,7 @@ fn write_five_sizes(
 }
 
 test "five tables that each pack two or three sizes run at their best rate" with scenarios {
-  with_day(() => {
+  with_day(worked_day, () => {
     tables: List<Table> = [
       Table { name: "T1", rate: 70, places: 1, sizes: ["36", "25"] },
       Table { name: "T2", rate: 10, places: 1, sizes: ["42", "25"] },
@@ -1391,7 +1301,7 @@ test "five tables that each pack two or three sizes run at their best rate" with
 }
 
 test "the two common sizes get the two large tables, though few tables can trade" with scenarios {
-  with_day(() => {
+  with_day(worked_day, () => {
     tables: List<Table> = [
       Table { name: "T1", rate: 180, places: 3, sizes: ["36", "33", "30"] },
       Table { name: "T2", rate: 60, places: 1, sizes: ["42", "33", "30"] },
@@ -1434,7 +1344,7 @@ test "ditto marks in neighbouring rows are refused, and don't lose the second" w
     ("orders.csv", "order,size,grade,trays,note\nA,33,1,10,rush\nB,33,1,20,\"\nC,33,1,30,\"\n"),
     ("crops.csv", "grower,kilograms,note\r\nG,4000,cool store\r\nG,4000,\"\r\nG,4000,\"\r\n"),
   )
-  with_day(() => {
+  with_day(worked_day, () => {
     write_slow_bin_day()
     write_file("day/{name}", text)
     expect run_command("day")
@@ -1453,7 +1363,7 @@ test "notes in any file change nothing, or else the first that spans lines is na
   file = each(csv_files)
   var rng = random.new(seed)
   (ending, is_first_column) = (["\n", "\r\n"][rng.below(2)], rng.chance(0.5))
-  var rows = day[Int(file)].lines().map(row => "{row}")
+  var rows = worked_day.text_of(file).lines().map(row => "{row}")
   empty_row = ",".repeat(rows[0].count(","))  // It's only skipped if its note is blank too.
   rows.push(empty_row)
 
@@ -1471,17 +1381,12 @@ test "notes in any file change nothing, or else the first that spans lines is na
     == if first_open is some(number) {
       "{file.file_name}, line {number}: {spans_lines}"
     } else {
-      expected
+      worked_plan
     }
 }
 
-// Plans the usual day, with this text in place of one of its files.
-fn plan_or_message(file: File, text: Str) -> Text {
-  plan_text(name => if name == file { text } else { day[Int(name)] }) catch e { e.message() }
-}
-
 test "one table switches, where switching three would be no faster" with scenarios {
-  with_day(() => {
+  with_day(worked_day, () => {
     rates: List<Rate> = [110, 40, 50, 30, 100]
     tables = plain_tables(rates, [1; 5])
       .map(table => { Table { ..table, sizes: ["42", "36", "33", "30"] } })
@@ -1569,7 +1474,7 @@ fn second_crop() -> Text {
 }
 
 test "tables don't trade sizes when one more packer keeps the belt at its top rate" with scenarios {
-  with_day(() => {
+  with_day(worked_day, () => {
     tables = plain_tables([60, 120, 60, 180, 120, 120], [1, 2, 2, 3, 1, 2])
     packers: List<Rate> = [80, 70, 60, 80, 80, 40, 70, 70, 50]
     write_five_sizes(440, tables, packers, samples: [[3, 3, 5, 4, 5, 0], [4, 3, 3, 5, 5, 0]])
@@ -1580,7 +1485,7 @@ test "tables don't trade sizes when one more packer keeps the belt at its top ra
 }
 
 test "a packer isn't moved to an identical table to go on with the same size" with scenarios {
-  with_day(() => {
+  with_day(worked_day, () => {
     tables = plain_tables(
       [120, 60, 120, 60, 120, 180, 120, 180, 120, 60, 120, 60],
       [2, 1, 2, 1, 1, 2, 2, 2, 1, 1, 2, 3],
@@ -1598,7 +1503,7 @@ test "a stage names the bottleneck only if it lasts a tenth as long as the longe
     ("346.4", "3,464", "100: the packers for size 33 grade 1 at T1"),
     ("346.5", "3,465", "50: the bins"),
   )
-  with_day(() => {
+  with_day(worked_day, () => {
     write_slow_bin_day(kilograms)
     expect run_command("day").stdout == """
       Rates and flows are in fruit a minute. A * marks a packer who has to move.
@@ -1637,7 +1542,7 @@ test "a stage names the bottleneck only if it lasts a tenth as long as the longe
 }
 
 test "a packer who is listed again with a non-breaking space is refused" with scenarios {
-  with_day(() => {
+  with_day(worked_day, () => {
     write_slow_bin_day()
     write_file("day/packers.csv", "packer,rate\nP1,100\nP1\u{a0},100\n")
     expect run_command("day") == CommandResult {
@@ -1648,7 +1553,7 @@ test "a packer who is listed again with a non-breaking space is refused" with sc
 }
 
 test "non-breaking spaces may be around a heading, a name or a number" with scenarios {
-  with_day(() => {
+  with_day(worked_day, () => {
     write_slow_bin_day()
     write_file("day/packers.csv", "packer,rate\u{a0}\n\u{a0} P1,100\u{a0}\n\u{a0},\n")
     write_file("day/crops.csv", "grower,kilograms,note\nG\u{a0},100,\"wet, 4\"\" labels\"\n")
@@ -1689,7 +1594,7 @@ test "spaces of either sort around any cell or heading change nothing" (seed: u6
   set_time_limit(120s)
   file = each(csv_files)
   var rng = random.new(seed), text = ""
-  for row in day[Int(file)].lines() {
+  for row in worked_day.text_of(file).lines() {
     cells = row.split(',').map(cell => {
       padded = "{padding(edit rng)}{cell}{padding(edit rng)}"
       if rng.chance(0.3) { "\"{padded}\"" } else { padded }
@@ -1698,17 +1603,18 @@ test "spaces of either sort around any cell or heading change nothing" (seed: u6
     text.add("{cells.join(",")}\n")
   }
 
-  expect plan_or_message(file, text) == expected
+  expect plan_or_message(file, text) == worked_plan
 }
 
 test "a non-breaking space inside a name is kept" {
-  expect plan_or_message(:packers, day[1].replace("Bo", "Bo\u{a0}Li")).contains("Bo\u{a0}Li\n")
+  expect plan_or_message(:packers, worked_day.packers.replace("Bo", "Bo\u{a0}Li"))
+    .contains("Bo\u{a0}Li\n")
 }
 
 // Changes one byte of one file, or cuts the file off there.
 test "a damaged file gives a plan or a message" (file: File, position: u16, new_byte: u8?) {
   set_time_limit(120s)
-  var damaged = copy day[Int(file)].bytes
+  var damaged = copy worked_day.text_of(file).bytes
   at = Int(position) % damaged.size
   if new_byte is some(byte) { damaged[at] = byte } else { damaged.truncate(at) }
 
