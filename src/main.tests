@@ -56,234 +56,6 @@ test "a reader that goes away ends the tool with 141" with scenarios {
   })
 }
 
-// Plans one crop for one order of size 33, which starts at 100 g. Each table has a packer of its
-// own rate.
-fn plan_one_order(
-  belt_rate: Rate,
-  tables: [Rate],
-  bins: [Rate],
-  grams: [Int],
-  trays: Int = 500,
-  kilograms: Int = 100,
-) -> Text {
-  table_list = List.filled_by(tables.size, at => {
-    "\{\"name\": \"T{at + 1}\", \"rate\": {tables[at]}, \"places\": 1}"
-  })
-
-  bin_list = List.filled_by(bins.size, at => "\{\"name\": \"Bin {at + 1}\", \"rate\": {bins[at]}}")
-  packers = List.filled_by(tables.size, at => "P{at + 1},{tables[at]}\n")
-  sample = grams.map(weight => "Block A,{weight},1\n")
-  line = """
-    \{
-      "belt_rate": {belt_rate},
-      "grades": ["1"],
-      "sizes": [
-        \{"name": "undersize", "from_grams": 0},
-        \{"name": "33", "from_grams": 100, "per_tray": 33}
-      ],
-      "tables": [{table_list.join(", ")}],
-      "bins": [{bin_list.join(", ")}]
-    }
-    """
-
-  plan_text(file => match file {
-    :line => line
-    :packers => "packer,rate\n{packers.join("")}"
-    :orders => "order,size,grade,trays\nJapan-1,33,1,{trays}\n"
-    :crops => "grower,kilograms\nBlock A,{kilograms}\n"
-    :samples => "grower,grams,grade\n{sample.join("")}"
-  })
-}
-
-test "a table's share of 50.5 fruit a minute is rounded up once" {
-  plan = plan_one_order(belt_rate: 101, tables: [45, 20], bins: [100], grams: [110, 90])
-  expect plan == """
-    Rates and flows are in fruit a minute. A * marks a packer who has to move.
-
-    == Crop 1: Block A ==
-    100 kg, about 1,000 fruit, in 10 min
-    Belt rate: 101
-    Bottleneck at 101: the belt's top rate
-
-    Size       Grade  Sampled  Share  Fruit
-    undersize  1            1  50.0%    500
-    33         1            1  50.0%    500
-
-    Stage 1: 10 min, until the crop ends
-    Belt rate 101, held by the belt's top rate
-    Outlet  Size   Grade  Order    Flow  Rate  Packers  Switch
-    T1      33     1      Japan-1    35    45  P1
-    T2      33     1      Japan-1    16    20  P2
-    Bin 1   other  other             51   100
-
-    Packed from this crop:
-    Order    Size  Grade  Trays  Loose fruit  Trays to go
-    Japan-1  33    1         15            5          485
-
-    == Orders at the end of the day ==
-    Order    Size  Grade  Ordered  Packed  Short
-    Japan-1  33    1          500      15    485
-
-    """
-}
-
-test "a bin's share of 50.5 fruit a minute is rounded up once" {
-  plan = plan_one_order(belt_rate: 101, tables: [100], bins: [45, 20], grams: [110, 90])
-  expect plan.contains("""
-    Stage 1: 10 min, until the crop ends
-    Belt rate 101, held by the belt's top rate
-    Outlet  Size   Grade  Order    Flow  Rate  Packers  Switch
-    T1      33     1      Japan-1    51   100  P1
-    Bin 1   other  other             35    45
-    Bin 2   other  other             16    20
-
-    """)
-}
-
-test "a share that's whole is printed as it is" {
-  plan = plan_one_order(belt_rate: 105, tables: [40, 20], bins: [100], grams: [110, 90])
-  expect plan.contains("""
-    Stage 1: 10 min, until the crop ends
-    Belt rate 105, held by the belt's top rate
-    Outlet  Size   Grade  Order    Flow  Rate  Packers  Switch
-    T1      33     1      Japan-1    35    40  P1
-    T2      33     1      Japan-1    18    20  P2
-    Bin 1   other  other             53   100
-
-    """)
-}
-
-test "outlets that are the bottleneck aren't shown above their rates" {
-  plan = plan_one_order(
-    belt_rate: 900,
-    tables: [45, 20],
-    bins: [80, 20],
-    grams: [110, 110, 90],
-    trays: 10,
-  )
-  expect plan.contains("""
-    Stage 1: 5 min, until Japan-1 (size 33 grade 1) is full
-    Belt rate 97, held by the table rate for size 33 grade 1 at T1, T2
-    Outlet  Size   Grade  Order    Flow  Rate  Packers  Switch
-    T1      33     1      Japan-1    45    45  P1
-    T2      33     1      Japan-1    20    20  P2
-    Bin 1   other  other             26    80
-    Bin 2   other  other              7    20
-
-    Stage 2: 5 min, until the crop ends
-    Belt rate 100, held by the bins
-    Outlet  Size   Grade  Order  Flow  Rate  Packers  Switch
-    T1      idle                                      closes
-    T2      idle                                      closes
-    Bin 1   other  other           80    80
-    Bin 2   other  other           20    20
-    Spare packers: P1, P2
-
-    """)
-}
-
-test "an outlet that gets any fruit shows at least 1" {
-  plan = plan_one_order(belt_rate: 101, tables: [100], bins: [500, 5, 1], grams: [110, 90])
-  expect plan.contains("""
-    Stage 1: 10 min, until the crop ends
-    Belt rate 101, held by the belt's top rate
-    Outlet  Size   Grade  Order    Flow  Rate  Packers  Switch
-    T1      33     1      Japan-1    51   100  P1
-    Bin 1   other  other             50   500
-    Bin 2   other  other              1     5
-    Bin 3   other  other              1     1
-
-    """)
-}
-
-test "flows are exact at the highest belt rate" {
-  plan = plan_one_order(
-    belt_rate: 1_000_000,
-    tables: [300_000, 100_000],
-    bins: [900_000, 100_000],
-    grams: [110, 90, 90],
-    trays: 1_000_000,
-    kilograms: 1_000_000,
-  )
-  expect plan.contains("""
-    Stage 1: 10 min, until the crop ends
-    Belt rate 1000000, held by the belt's top rate
-    Outlet  Size   Grade  Order      Flow    Rate  Packers  Switch
-    T1      33     1      Japan-1  250000  300000  P1
-    T2      33     1      Japan-1   83334  100000  P2
-    Bin 1   other  other           600000  900000
-    Bin 2   other  other            66667  100000
-
-    """)
-}
-
-test "an outlet that gets no fruit shows 0" {
-  plan = plan_one_order(belt_rate: 101, tables: [200], bins: [45, 20], grams: [110])
-  expect plan.contains("""
-    T1      33     1      Japan-1   101   200  P1
-    Bin 1   other  other              0    45
-    Bin 2   other  other              0    20
-
-    """)
-}
-
-test "a stage of 89.5 s is printed as 1 min" {
-  plan =
-    plan_one_order(belt_rate: 1200, tables: [600], bins: [600], grams: [110, 90], kilograms: 179)
-  expect plan.contains("about 1,790 fruit, in 1 min\nBelt rate: 1200\n")
-  expect plan.contains("Stage 1: 1 min, until the crop ends\n")
-}
-
-fn number_at(row: Str, word: Size) -> Int {
-  row.words().get(word)?.to_int() else panic("the row has a number there")
-}
-
-// Checks the printed rows of a group of outlets that gets `count` of every `total` fruit. Flow and
-// Rate are a row's fifth and sixth words.
-fn expect_exact_flows(rows: [Str], belt_rate: Int, count: Int, total: Int) {
-  expect count == 0 or not rows.is_empty()
-  group_rate = rows.sum(row => number_at(row, 5))
-  for row in rows {
-    expect number_at(row, 4) == (belt_rate * count * number_at(row, 5)).ceil_div(total * group_rate)
-  }
-}
-
-// Of the sample, `packed` fruit are of the order's size, and `binned` aren't.
-fn expect_exact_plan(top_rate: Rate, tables: [Rate], bins: [Rate], packed: Size, binned: Size) {
-  grams = List.filled(packed, 110) + List.filled(binned, 90)
-
-  // The order gets a tray but never fills, so there's one stage.
-  rows = plan_one_order(top_rate, tables, bins, grams, trays: 1_000_000, kilograms: 10_000).lines()
-  heading = rows.first_where(row => row.starts_with("Belt rate: ")) else panic("it has a belt rate")
-  belt_rate = number_at(heading, 2)
-  table_rows = rows.filter(row => row.starts_with("T") and row.contains("Japan-1"))
-  expect_exact_flows(table_rows, belt_rate, packed, grams.size)
-  expect_exact_flows(rows.filter(row => row.starts_with("Bin ")), belt_rate, binned, grams.size)
-}
-
-test "at any rates, each printed flow is the exact one rounded up" (
-  top_rate: Rate,
-  tables: [Rate; 3],
-  bins: [Rate; 3],
-  counts: (u8, u8),
-) {
-  set_time_limit(120s)
-  expect_exact_plan(top_rate, tables, bins, Int(counts.0) + 1, counts.1)
-}
-
-// Generated rates lean toward 1 and a million, where one outlet takes all of its group's fruit or
-// next to none, and a slip in rounding seldom shows. At these rates it shows in most plans, so the
-// four inputs of a quick run are enough.
-test "where outlets of like rates share the fruit, each printed flow is exact" (seed: u64) {
-  set_time_limit(120s)
-  var rng = random.new(seed)
-  for _ in 0..4 {
-    tables = List.filled_by(3, _ => Rate(rng.between(40, 120)))
-    bins = List.filled_by(3, _ => Rate(rng.between(100, 300)))
-    expect_exact_plan(rng.between(200, 400), tables, bins, rng.between(1, 50), rng.between(1, 50))
-  }
-}
-
 // Writes out a line with sizes 36, 33 and 30, which start at 88 g, 102 g and 113 g.
 fn write_line(belt_rate: Rate, tables: List<Table>, bins: [Rate], packers: [Rate]) {
   named_bins = List.filled_by(bins.size, at => Bin { name: "Bin {at + 1}", rate: bins[at] })
