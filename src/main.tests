@@ -42,6 +42,16 @@ test "a mistake exits with 1, a missing file with 2, and neither prints a plan" 
   expect run(worked_day, "").exit_code == 2
 }
 
+test "a folder that lacks one of its files exits with 2, and names it" with scenarios {
+  with_day(Day {}, () => {
+    scenarios.main_host().edit_disk(disk => { _ = disk.files.swap_remove("day/samples.csv") })
+    expect run_command("day") == CommandResult {
+      exit_code: 2,
+      stderr: "laneplan: \"day/samples.csv\": no such file or folder\n",
+    }
+  })
+}
+
 test "a reader that goes away ends the tool with 141" with scenarios {
   with_day(worked_day, () => {
     process = start_command("day")

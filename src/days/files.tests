@@ -19,6 +19,51 @@ fn padding(edit rng: random.Rng) -> Text {
   List.filled_by(rng.below(4), _ => ["\u{a0}", " ", "\t"][rng.below(3)]).join("")
 }
 
+test "a spreadsheet's columns may be in any order or case, and its empty rows are skipped"
+    with scenarios {
+  day = Day {
+    tables: tables([120]),
+    orders: "\u{feff}Trays,Note,GRADE,Size,Order\r\n\r\n,,,,\r\n"
+      + "500,rush,1,\t33 ,\"Japan, \"\"gold\"\"\"",
+  }
+
+  stdout = """
+    Rates and flows are in fruit a minute. A * marks a packer who has to move.
+
+    == Crop 1: G ==
+    1,000 kg, about 10,000 fruit, in 1 h 23 min
+    Belt rate: 120
+    Bottleneck at 120: the packers for size 33 grade 1 at T1
+
+    Size  Grade  Sampled  Share  Fruit
+    36    1            1  50.0%  5,000
+    33    1            1  50.0%  5,000
+
+    Stage 1: 1 h 23 min, until the crop ends
+    Belt rate 120, held by the packers for size 33 grade 1 at T1
+    Outlet  Size   Grade  Order          Flow  Rate  Packers  Switch
+    T1      33     1      Japan, "gold"    60    60  P1
+    Bin     other  other                   60   300
+
+    Packed from this crop:
+    Order          Size  Grade  Trays  Loose fruit  Trays to go
+    Japan, "gold"  33    1        151           17          349
+
+    == Orders at the end of the day ==
+    Order          Size  Grade  Ordered  Packed  Short
+    Japan, "gold"  33    1          500     151    349
+
+    """
+  expect run(day) == CommandResult { stdout }
+}
+
+test "the line that a message names counts blank lines and empty rows" with scenarios {
+  expect run(Day { orders: orders(["A,33,1,500", "", ",,,", "B,36,1,2.5"]) }) == CommandResult {
+    exit_code: 1,
+    stderr: "laneplan: orders.csv, line 5: trays must be a whole number\n",
+  }
+}
+
 test "ditto marks in neighbouring rows are refused, and don't lose the second" with scenarios {
   orders_csv = "order,size,grade,trays,note\nA,33,1,10,rush\nB,33,1,20,\"\nC,33,1,30,\"\n"
   crops_csv = "grower,kilograms,note\r\nG,4000,cool store\r\nG,4000,\"\r\nG,4000,\"\r\n"

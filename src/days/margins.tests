@@ -319,3 +319,43 @@ test "an idle table has no peak" with scenarios {
 
     """)
 }
+
+test "if a margin is given twice the last counts, and its places go by its value" with scenarios {
+  day = Day {
+    tables: tables([120, 20]).map(table => Table { ..table, sizes: ["33"] }),
+    orders: orders(["A,33,1,500", "B,36,1,10"]),
+    samples: samples([(10, "G,110,1"), (10, "G,90,1")]),
+  }
+
+  stdout = """
+    Rates and flows are in fruit a minute. A * marks a packer who has to move.
+    Margin: 1.50 standard errors
+
+    == Crop 1: G ==
+    1,000 kg, about 10,000 fruit, in 1 h 50 min
+    Belt rate: 91
+    Bottleneck at 91: the packers for size 33 grade 1 at T1
+
+    Size  Grade  Sampled  Share    Low   High  Fruit
+    36    1           10  50.0%  34.1%  65.9%  5,000
+    33    1           10  50.0%  34.1%  65.9%  5,000
+
+    Stage 1: 1 h 50 min, until the crop ends
+    Belt rate 91, held by the packers for size 33 grade 1 at T1
+    Outlet  Size   Grade  Order  Flow  Peak  Rate  Packers  Switch
+    T1      33     1      A        46    60    60  P1
+    T2      idle
+    Bin     other  other           46    60   300
+
+    Packed from this crop:
+    Order  Size  Grade  Trays  Loose fruit  Trays to go
+    A      33    1        151           17          349
+
+    == Orders at the end of the day ==
+    Order  Size  Grade  Ordered  Packed  Short  At risk
+    A      33    1          500     151    349       48
+    B      36    1           10       0     10        0  no table can pack it
+
+    """
+  expect run(day, "--margin 3 --margin 1.500 day") == CommandResult { stdout }
+}
