@@ -68,6 +68,30 @@ test "a bad row is refused, with its line" {
     == `packers.csv, line 3: packer "Ana" is listed twice`
 }
 
+test "a heading can't be repeated, unless it's empty" {
+  expect packers_problem("\npacker,rate,Note,note \n")
+    == "packers.csv, line 2: two columns have the same name"
+  expect packers_problem("packer,,rate,\nAna,,60,\n") == "none"
+}
+
+test "a file's quotes are checked first, then its numbers, and then its names" {
+  expect packers_problem("packer,rate\n,1\nBo,0\nC\"y,1")
+    == "packers.csv, line 4: an unquoted cell contains a quote"
+  expect packers_problem("packer,rate\n,1\nBo,0")
+    == "packers.csv, line 3: rate must be 1 to 1000000"
+  expect packers_problem("packer,rate\n,1") == "packers.csv, line 2: every packer needs a name"
+}
+
+test "a whole number may end in .0, but not look as if its thousands were marked" {
+  expect packers_problem("packer,rate\nAna,60.0") == "none"
+  expect packers_problem("packer,rate\nAna,")
+    == "packers.csv, line 2: rate is empty, but must be a whole number"
+  for rate in ["1.000", `"1,000"`, `"60,"`, `"""60"""`] {
+    expect packers_problem("packer,rate\nAna,{rate}")
+      == "packers.csv, line 2: rate must be a whole number"
+  }
+}
+
 fn orders_from(rows: Str) -> List<Order> {
   read_orders(read_line(line_json, packers_csv), "order,size,grade,trays\n{rows}")
 }
@@ -85,6 +109,7 @@ test "an order may have a row for each of several kinds" {
 test "an order has to be for whole trays of a kind that's packed" {
   expect orders_problem("JP,36,1,2.5") == "orders.csv, line 2: trays must be a whole number"
   expect orders_problem("JP,36,1,-1") == "orders.csv, line 2: trays must be 0 to 1000000000"
+  expect orders_problem(" ,36,1,2") == "orders.csv, line 2: every order needs a name"
   expect orders_problem("JP,33,1,2") == `orders.csv, line 2: the line has no size called "33"`
   expect orders_problem("JP,36,3,2") == `orders.csv, line 2: the line has no grade called "3"`
   expect orders_problem("JP,small,1,2")

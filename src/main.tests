@@ -1,6 +1,6 @@
 // The ways to run a day, and the tests of arguments and exit codes. Those of what's planned and
 // printed are in days/, with a file for each subject.
-import server/scenarios { CommandResult, run_command, start_command, write_file }
+import server/scenarios { CommandResult, remove_file, run_command, start_command, write_file }
 import ./day { Day, crops, worked_day }
 
 // Plays the scene on a simulated machine, which has the day's files in day/.
@@ -44,7 +44,7 @@ test "a mistake exits with 1, a missing file with 2, and neither prints a plan" 
 
 test "a folder that lacks one of its files exits with 2, and names it" with scenarios {
   with_day(Day {}, () => {
-    scenarios.main_host().edit_disk(disk => { _ = disk.files.swap_remove("day/samples.csv") })
+    remove_file("day/samples.csv")
     expect run_command("day") == CommandResult {
       exit_code: 2,
       stderr: "laneplan: \"day/samples.csv\": no such file or folder\n",
