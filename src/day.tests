@@ -1,8 +1,8 @@
 // Describes a day's five files, for the tests of the whole command in main.tests and days/.
 import json
 import ./bands { Band, Grams }
-import ./input { File }
 import ./line { Bin, Rate, Table }
+import ./mistake { File }
 
 // A test gives just the fields that differ from these. The last four are each a whole CSV file.
 pub data Day {

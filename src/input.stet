@@ -4,31 +4,8 @@ import json { Json }
 import ./bands { Band, Bands, Grams }
 import ./crop { Crop, Kilograms, Kind, SampledFruit }
 import ./line { Bin, Line, Packer, Rate, Table }
+import ./mistake { File, Mistake, Place }
 import ./orders { Order, Trays }
-
-pub table File | file_name: Str {
-  line         | "line.json"
-  packers      | "packers.csv"
-  orders       | "orders.csv"
-  crops        | "crops.csv"
-  samples      | "samples.csv"
-}
-
-pub data Mistake { file: File, line: Int? = none, problem: Text }
-
-pub fn Mistake.message(self) -> Text {
-  place = if @line is some(number) { ", line {number}" } else { "" }
-  "{@file.file_name}{place}: {@problem}"
-}
-
-// Where a value came from, for the message if it's wrong.
-data Place { file: File, line: Int? = none }
-
-fn Place.mistake(self, problem: Str) -> Mistake { Mistake { file: @file, line: @line, problem } }
-
-fn Place.unknown(self, noun: Str, name: Str) -> Mistake {
-  @mistake("the line has no {noun} called \"{name}\"")
-}
 
 data LineFile {
   belt_rate: Rate,
@@ -114,10 +91,10 @@ pub fn read_orders(line: Line, orders_csv: Str) -> List<Order> {
 
   var orders = List<Order>(), seen = Set<(Text, Kind)>()
   for (place, row) in rows<OrderRow>(:orders, orders_csv) {
-    if row.order.is_blank() { fail place.mistake("every order needs a name") }
+    check_named(place, "order", row.order)
     check_known(place, "grade", row.grade, line.grades)
     band = line.bands.list.first_where(known => known.name == row.size)
-      else fail place.unknown("size", row.size)
+      else fail unknown(place, "size", row.size)
     per_tray = band.per_tray
       else fail place.mistake("size \"{row.size}\" isn't packed, since it has no per_tray")
 
@@ -144,7 +121,7 @@ pub fn read_crops(line: Line, crops_csv: Str, samples_csv: Str) -> List<Crop> {
   crop_rows = rows<CropRow>(:crops, crops_csv)
   var growers = Set<Text>()
   for (place, row) in crop_rows {
-    if row.grower.is_blank() { fail place.mistake("every grower needs a name") }
+    check_named(place, "grower", row.grower)
     growers.add(row.grower)
   }
 
@@ -197,12 +174,13 @@ fn rows<T: csv.Csv + Owned>(file: File, text: Str) -> List<(Place, T)> {
       // A spreadsheet saves an empty row as a line of commas.
       if reader.row.all(cell => cell.is_blank()) { continue }
       record = reader.decode<T>()
-      records.push((Place { file, line: reader.line }, record))
+      records.push((Place { file, line_number: reader.line }, record))
     }
   } catch e {
     fail match e {
-      csv.ParseError(bad) => Place { file, line: bad.line }.mistake("{bad.kind.message()}")
-      csv.RecordError(bad) => Place { file, line: bad.line }.mistake("{bad.column} {bad.message}")
+      csv.ParseError(bad) => Place { file, line_number: bad.line }.mistake("{bad.kind.message()}")
+      csv.RecordError(bad) =>
+        Place { file, line_number: bad.line }.mistake("{bad.column} {bad.message}")
       Mistake(mistake) => mistake
     }
   }
@@ -215,7 +193,7 @@ fn rows<T: csv.Csv + Owned>(file: File, text: Str) -> List<(Place, T)> {
 fn with_cells_trimmed(file: File, text: Str) -> Text {
   var trimmed = ""
   for at, line in text.lines() {
-    cells = cells_on(Place { file, line: at + 1 }, line)
+    cells = cells_on(Place { file, line_number: at + 1 }, line)
     csv.add_exact_row(edit trimmed, cells.map(cell => trim_spaces(cell)), ',')
   }
 
@@ -255,11 +233,19 @@ fn check_names(place: Place, noun: Str, names: [Text]) {
 }
 
 fn add_name(place: Place, noun: Str, name: Str, edit seen: Set<Text>) {
-  if name.is_blank() { fail place.mistake("every {noun} needs a name") }
+  check_named(place, noun, name)
   if seen.has(name) { fail place.mistake("{noun} \"{name}\" is listed twice") }
   seen.add(name)
 }
 
+fn check_named(place: Place, noun: Str, name: Str) {
+  if name.is_blank() { fail place.mistake("every {noun} needs a name") }
+}
+
 fn check_known(place: Place, noun: Str, name: Str, known: [Text]) {
-  if not known.has(name) { fail place.unknown(noun, name) }
+  if not known.has(name) { fail unknown(place, noun, name) }
+}
+
+fn unknown(place: Place, noun: Str, name: Str) -> Mistake {
+  place.mistake("the line has no {noun} called \"{name}\"")
 }

@@ -4,8 +4,9 @@
 import cli
 import io
 import system
-import ./input { File, Mistake }
+import ./input
 import ./margin { Margin }
+import ./mistake { File, Mistake }
 import ./plan
 import ./report
 

@@ -3,9 +3,9 @@ import random
 import tasks
 import server/scenarios { CommandResult }
 import ../day { Day, orders, samples, sizes, tables, worked_day, worked_plan }
-import ../input { File }
 import ../line { Bin }
 import ../main { plan_or_message, run }
+import ../mistake { File }
 
 const spans_lines = `a cell can't span lines, so a " has to be closed on the same line`
 
