@@ -1,11 +1,11 @@
 // Reads and checks the manager's files.
-import csv
 import json { Json }
 import ./bands { Band, Bands, Grams }
 import ./crop { Crop, Kilograms, Kind, SampledFruit }
 import ./line { Bin, Line, Packer, Rate, Table }
-import ./mistake { File, Mistake, Place }
+import ./mistake { Mistake, Place }
 import ./orders { Order, Trays }
+import ./sheet
 
 data LineFile {
   belt_rate: Rate,
@@ -63,8 +63,12 @@ pub fn read_line(line_json: Str, packers_csv: Str) -> Line {
 fn read_packers(text: Str) -> List<Packer> {
   claim if succeeds { result.all_distinct(packer => packer.name) }
 
+  rows = sheet.read(:packers, text, ["packer", "rate"], row => {
+    Packer { name: row.text("packer"), rate: row.number<Rate>("rate") }
+  })
+
   var packers = List<Packer>(), names = Set<Text>()
-  for (place, packer) in rows<Packer>(:packers, text) {
+  for (place, packer) in rows {
     invariant every listed in packers { names.has(listed.name) }
 
     add_name(place, "packer", packer.name, edit names)
@@ -75,8 +79,6 @@ fn read_packers(text: Str) -> List<Packer> {
 }
 
 data OrderRow { order: Text, size: Text, grade: Text, trays: Trays }
-
-OrderRow is csv.Csv
 
 // An order for several kinds has a row for each.
 pub fn read_orders(line: Line, orders_csv: Str) -> List<Order> {
@@ -89,8 +91,15 @@ pub fn read_orders(line: Line, orders_csv: Str) -> List<Order> {
     }
   }
 
+  rows = sheet.read(:orders, orders_csv, ["order", "size", "grade", "trays"], row => OrderRow {
+    order: row.text("order"),
+    size: row.text("size"),
+    grade: row.text("grade"),
+    trays: row.number<Trays>("trays"),
+  })
+
   var orders = List<Order>(), seen = Set<(Text, Kind)>()
-  for (place, row) in rows<OrderRow>(:orders, orders_csv) {
+  for (place, row) in rows {
     check_named(place, "order", row.order)
     check_known(place, "grade", row.grade, line.grades)
     band = line.bands.list.first_where(known => known.name == row.size)
@@ -113,12 +122,12 @@ pub fn read_orders(line: Line, orders_csv: Str) -> List<Order> {
 data CropRow { grower: Text, kilograms: Kilograms }
 data SampleRow { grower: Text, grams: Grams, grade: Text }
 
-CropRow is csv.Csv
-SampleRow is csv.Csv
-
 // A grower has a row for each load, and each uses the whole of that grower's sample.
 pub fn read_crops(line: Line, crops_csv: Str, samples_csv: Str) -> List<Crop> {
-  crop_rows = rows<CropRow>(:crops, crops_csv)
+  crop_rows = sheet.read(:crops, crops_csv, ["grower", "kilograms"], row => {
+    CropRow { grower: row.text("grower"), kilograms: row.number<Kilograms>("kilograms") }
+  })
+
   var growers = Set<Text>()
   for (place, row) in crop_rows {
     check_named(place, "grower", row.grower)
@@ -143,10 +152,16 @@ pub fn read_crops(line: Line, crops_csv: Str, samples_csv: Str) -> List<Crop> {
 }
 
 fn read_samples(line: Line, growers: Set<Text>, text: Str) -> Map<Text, List<SampledFruit>> {
+  rows = sheet.read(:samples, text, ["grower", "grams", "grade"], row => SampleRow {
+    grower: row.text("grower"),
+    grams: row.number<Grams>("grams"),
+    grade: row.text("grade"),
+  })
+
   var samples = Map<Text, List<SampledFruit>>()
   for grower in growers { samples[grower] = [] }
 
-  for (place, row) in rows<SampleRow>(:samples, text) {
+  for (place, row) in rows {
     check_known(place, "grade", row.grade, line.grades)
     if row.grams == 0 { fail place.mistake("grams must be more than 0") }
     edit sample = samples.get(row.grower)
@@ -155,74 +170,6 @@ fn read_samples(line: Line, growers: Set<Text>, text: Str) -> Map<Text, List<Sam
   }
 
   samples
-}
-
-// Columns are found by their headings, in any order or case, and other columns are ignored.
-fn rows<T: csv.Csv + Owned>(file: File, text: Str) -> List<(Place, T)> {
-  trimmed = with_cells_trimmed(file, text)
-  var records = List<(Place, T)>()
-  {
-    var reader = csv.named_reader(trimmed, ',')
-    reader.rename_columns(name => name.trim().lower_ascii())
-    for column in csv.column_names<T>() {
-      if not reader.names.has(column) {
-        fail Place { file }.mistake("there's no \"{column}\" column")
-      }
-    }
-
-    while reader.next() {
-      // A spreadsheet saves an empty row as a line of commas.
-      if reader.row.all(cell => cell.is_blank()) { continue }
-      record = reader.decode<T>()
-      records.push((Place { file, line_number: reader.line }, record))
-    }
-  } catch e {
-    fail match e {
-      csv.ParseError(bad) => Place { file, line_number: bad.line }.mistake("{bad.kind.message()}")
-      csv.RecordError(bad) =>
-        Place { file, line_number: bad.line }.mistake("{bad.column} {bad.message}")
-      Mistake(mistake) => mistake
-    }
-  }
-
-  records
-}
-
-// The library's own trimming leaves non-breaking spaces, which pasted text often has. Every row
-// stays on its line, so that messages can name it.
-fn with_cells_trimmed(file: File, text: Str) -> Text {
-  var trimmed = ""
-  for at, line in text.lines() {
-    cells = cells_on(Place { file, line_number: at + 1 }, line)
-    csv.add_exact_row(edit trimmed, cells.map(cell => trim_spaces(cell)), ',')
-  }
-
-  trimmed
-}
-
-const spaces = ascii_set(" \t")
-const non_breaking_space = "\u{a0}"
-
-fn trim_spaces(cell: Str) -> Text {
-  var rest = cell
-  loop {
-    inner = rest.trim_chars(spaces).trim_prefix(non_breaking_space).trim_suffix(non_breaking_space)
-    if inner.size == rest.size { return rest }
-    rest = inner
-  }
-}
-
-// Each line has to be a whole row. CSV lets a quoted cell run on, but then a stray quote, such as a
-// ditto mark, would take in the rows below it.
-fn cells_on(place: Place, line: Str) -> List<Text> {
-  spans_lines = `a cell can't span lines, so a " has to be closed on the same line`
-  var reader = csv.reader_with_blank_lines(line, ',')
-  _ = reader.next() catch e {
-    fail place.mistake(if e.kind == :unclosed_quote { spans_lines } else { "{e.kind.message()}" })
-  }
-
-  if line.has('\r') { fail place.mistake(spans_lines) }
-  reader.row
 }
 
 fn check_names(place: Place, noun: Str, names: [Text]) {

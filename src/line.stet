@@ -1,5 +1,4 @@
 // The grading line and the people on it. Its outlets are packing tables and bulk bins.
-import csv
 import json { Json }
 import ./bands { Bands }
 import ./crop { Kind }
@@ -22,7 +21,6 @@ pub data Packer { name: Text, rate: Rate }
 
 Table is Json
 Bin is Json
-Packer is csv.Csv { name as "packer" }
 
 pub data Line {
   belt_rate: Rate,  // its top rate
