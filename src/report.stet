@@ -1,10 +1,10 @@
 // Writes a plan out for the packhouse manager.
 import big { Integer }
 import printf
-import unicode { Align }
 import ./crop { Crop, Kind }
+import ./grid { Grid }
 import ./layout { Lane }
-import ./line { Line }
+import ./line { Line, Table }
 import ./margin { Margin, Thousandths, high_share, low_share }
 import ./orders { Filling, Order }
 import ./plan { CropPlan, Plan, Stage }
@@ -17,8 +17,9 @@ pub fn report(line: Line, orders: [Order], plan: Plan) -> Text {
     sections.push(crop_heading(at + 1, planned))
     sections.push(mix_table(line, planned.crop, plan.margin))
     for number, stage in planned.stages {
-      lanes = lane_table(line, orders, stage, previous, shows_peaks: plan.margin is not none)
-      sections.push(stage_heading(planned, number) + lanes)
+      before = previous else stage.lanes  // In the day's first stage, nothing is a change.
+      lanes = lane_table(line, orders, stage, before, plan.margin)
+      sections.push(stage_heading(planned, number) + lanes + spare_packers(line, stage.lanes))
       previous = stage.lanes
     }
 
@@ -61,27 +62,27 @@ fn lasts_under_a_tenth_of(stage: Stage, other: Stage) -> Bool {
 }
 
 fn mix_table(line: Line, crop: Crop, margin: Margin?) -> Text {
-  var headings: List<Text> = ["Size", "Grade", "Sampled", "Share"]
-  if margin is not none { headings += ["Low", "High"] }
-  var rows: List<List<Text>> = [headings + ["Fruit"]]
-  for band in line.bands.list {
-    for grade in line.grades {
-      kind = Kind { size: band.name, grade }
-      count = crop.mix.count(kind)
-      if count == 0 { continue }
+  mix = crop.mix
+  kinds = line.bands.list
+    .flat_map(band => line.grades.map(grade => Kind { size: band.name, grade }))
+    .filter(kind => mix.count(kind) > 0)
+  counts = kinds.map(kind => mix.count(kind))
 
-      percent = (100.0 * F64(count) / F64(crop.mix.total)).to_fixed(1)
-      var row: List<Text> = [kind.size, kind.grade, count.with_commas(), "{percent}%"]
-      if margin is some(given) {
-        row.push(percentage(low_share(given, count, crop.mix.total)))
-        row.push(percentage(high_share(given, count, crop.mix.total)))
-      }
-
-      rows.push(row + [crop.mix.expected(kind, crop.fruit).with_commas()])
-    }
+  var grid = Grid(kinds.size)
+  add_kinds(edit grid, kinds)
+  grid.add_counts("Sampled", counts)
+  grid.add("Share", :right, counts.map(count => sampled_percentage(count, mix.total)))
+  if margin is some(given) {
+    grid.add("Low", :right, counts.map(count => percentage(low_share(given, count, mix.total))))
+    grid.add("High", :right, counts.map(count => percentage(high_share(given, count, mix.total))))
   }
 
-  unicode.format_table(rows, [:left, :left, :right, :right, :right, :right, :right])
+  grid.add_counts("Fruit", kinds.map(kind => mix.expected(kind, crop.fruit)))
+  grid.text()
+}
+
+fn sampled_percentage(count: Size, total: Size) -> Text {
+  "{(100.0 * F64(count) / F64(total)).to_fixed(1)}%"
 }
 
 fn percentage(share: Thousandths) -> Text { "{share / 10}.{share % 10}%" }
@@ -115,69 +116,76 @@ fn bottleneck(stage: Stage) -> Text {
   }
 }
 
-const peak_column = 5
+// A row of the lane table. A cell that doesn't apply to the outlet is empty.
+data OutletRow {
+  name: Text,
+  size: Text,
+  grade: Text = "",
+  order: Text = "",
+  flow: Text = "",
+  peak: Text = "",
+  rate: Text = "",
+  packers: Text = "",
+  switch: Text = "",
+}
 
-// `previous` is none for the day's first stage, when nothing is a switch.
-fn lane_table(
-  line: Line,
-  orders: [Order],
-  stage: Stage,
-  previous: List<Lane>?,
-  shows_peaks: Bool,
-) -> Text {
-  before = previous else stage.lanes
-  var rows: List<List<Text>> = [
-    ["Outlet", "Size", "Grade", "Order", "Flow", "Peak", "Rate", "Packers", "Switch"],
-  ]
-  for table in line.tables {
-    was = seating.kind_at(table, before)
-    at = stage.lanes.find_where(lane => lane.table == table) else {
-      rows.push([
-        table.name,
-        "idle",
-        "",
-        "",
-        "",
-        "",
-        "",
-        "",
-        if was is none { "" } else { "closes" },
-      ])
-      continue
-    }
+fn lane_table(line: Line, orders: [Order], stage: Stage, before: [Lane], margin: Margin?) -> Text {
+  rows = line.tables.map(table => table_row(table, orders, stage, before))
+    + List.filled_by(line.bins.size, at => bin_row(line, stage, at))
 
-    lane = stage.lanes[at]
-    order = stage.span.serving.first_where(served => orders[served].kind == lane.kind)
-      else panic("a lane packs for an order")
-    rows.push([
-      table.name,
-      lane.kind.size,
-      lane.kind.grade,
-      orders[order].name,
-      "{stage.lane_flows[at]}",
-      "{stage.lane_peaks[at]}",
-      "{lane.rate}",
-      crew_names(lane, before),
-      switch(was, lane.kind),
-    ])
+  var grid = Grid(rows.size)
+  grid.add("Outlet", :left, rows.map(row => row.name))
+  grid.add("Size", :left, rows.map(row => row.size))
+  grid.add("Grade", :left, rows.map(row => row.grade))
+  grid.add("Order", :left, rows.map(row => row.order))
+  grid.add("Flow", :right, rows.map(row => row.flow))
+  if margin is not none { grid.add("Peak", :right, rows.map(row => row.peak)) }
+  grid.add("Rate", :right, rows.map(row => row.rate))
+  grid.add("Packers", :left, rows.map(row => row.packers))
+  grid.add("Switch", :left, rows.map(row => row.switch))
+  grid.text()
+}
+
+fn table_row(table: Table, orders: [Order], stage: Stage, before: [Lane]) -> OutletRow {
+  was = seating.kind_at(table, before)
+  at = stage.lanes.find_where(lane => lane.table == table) else return OutletRow {
+    name: table.name,
+    size: "idle",
+    switch: if was is none { "" } else { "closes" },
   }
 
-  for at, bin in line.bins {
-    (flow, peak) = (stage.bin_flows[at], stage.bin_peaks[at])
-    rows.push([bin.name, "other", "other", "", "{flow}", "{peak}", "{bin.rate}"])
+  lane = stage.lanes[at]
+  order = stage.span.serving.first_where(served => orders[served].kind == lane.kind)
+    else panic("a lane packs for an order")
+  OutletRow {
+    name: table.name,
+    size: lane.kind.size,
+    grade: lane.kind.grade,
+    order: orders[order].name,
+    flow: "{stage.lane_flows[at]}",
+    peak: "{stage.lane_peaks[at]}",
+    rate: "{lane.rate}",
+    packers: crew_names(lane, before),
+    switch: switch(was, lane.kind),
   }
+}
 
-  var columns: List<Align> = [:left, :left, :left, :left, :right, :right, :right]
-  if not shows_peaks {
-    _ = columns.remove(peak_column)
-    for edit row in rows { _ = row.remove(peak_column) }
+fn bin_row(line: Line, stage: Stage, at: Size) -> OutletRow {
+  OutletRow {
+    name: line.bins[at].name,
+    size: "other",
+    grade: "other",
+    flow: "{stage.bin_flows[at]}",
+    peak: "{stage.bin_peaks[at]}",
+    rate: "{line.bins[at].rate}",
   }
+}
 
-  table_text = unicode.format_table(rows, columns)
-  spare = line.packers.filter(packer => not stage.lanes.any(lane => lane.crew.has(packer)))
-  if spare.is_empty() { return table_text }
+fn spare_packers(line: Line, lanes: [Lane]) -> Text {
+  spare = line.packers.filter(packer => not lanes.any(lane => lane.crew.has(packer)))
+  if spare.is_empty() { return "" }
 
-  table_text + sentence("Spare packers: {spare.map(packer => packer.name).join(", ")}")
+  sentence("Spare packers: {spare.map(packer => packer.name).join(", ")}")
 }
 
 fn crew_names(lane: Lane, before: [Lane]) -> Text {
@@ -198,42 +206,39 @@ fn tray_table(fillings: [Filling]) -> Text {
   packed = fillings.filter(filling => filling.trays() > 0)
   if packed.is_empty() { return "No trays are packed from this crop.\n" }
 
-  var rows: List<List<Text>> = [["Order", "Size", "Grade", "Trays", "Loose fruit", "Trays to go"]]
-  for filling in packed {
-    rows.push(order_row(filling.order, [
-      filling.trays(),
-      filling.loose_fruit(),
-      filling.remainder().trays,
-    ]))
-  }
-
-  "Packed from this crop:\n" + unicode.format_table(rows, order_columns)
+  var grid = order_grid(packed.map(filling => filling.order))
+  grid.add_counts("Trays", packed.map(filling => filling.trays()))
+  grid.add_counts("Loose fruit", packed.map(filling => filling.loose_fruit()))
+  grid.add_counts("Trays to go", packed.map(filling => filling.remainder().trays))
+  "Packed from this crop:\n" + grid.text()
 }
 
 fn order_table(line: Line, orders: [Order], plan: Plan) -> Text {
-  var rows: List<List<Text>> = [["Order", "Size", "Grade", "Ordered", "Packed", "Short"]]
-  var columns = copy order_columns
-  if plan.margin is not none {
-    rows[0].push("At risk")
-    columns.push(:right)
-  }
-
-  for at, order in orders {
-    short = plan.still_open[at].trays
-    var row = order_row(order, [order.trays, order.trays - short, short])
-    if plan.margin is not none { row.push(plan.at_risk[at].with_commas()) }
-    if not line.tables.any(table => table.can_pack(order.kind)) { row.push("no table can pack it") }
-    rows.push(row)
-  }
-
-  unicode.format_table(rows, columns)
+  short = plan.still_open.map(order => order.trays)
+  var grid = order_grid(orders)
+  grid.add_counts("Ordered", orders.map(order => order.trays))
+  grid.add_counts("Packed", List.filled_by(orders.size, at => orders[at].trays - short[at]))
+  grid.add_counts("Short", short)
+  if plan.margin is not none { grid.add_counts("At risk", plan.at_risk) }
+  grid.add("", :left, orders.map(order => order_note(line, order)))
+  grid.text()
 }
 
-const order_columns: List<Align> = [:left, :left, :left, :right, :right, :right]
+fn order_note(line: Line, order: Order) -> Text {
+  if line.tables.any(table => table.can_pack(order.kind)) { "" } else { "no table can pack it" }
+}
 
-fn order_row(order: Order, counts: [Int]) -> List<Text> {
-  names: List<Text> = [order.name, order.kind.size, order.kind.grade]
-  names + counts.map(count => count.with_commas())
+// Starts a grid with a row for each order, and the columns that say which it is.
+fn order_grid(orders: [Order]) -> Grid {
+  var grid = Grid(orders.size)
+  grid.add("Order", :left, orders.map(order => order.name))
+  add_kinds(edit grid, orders.map(order => order.kind))
+  grid
+}
+
+fn add_kinds(edit grid: Grid, kinds: [Kind]) {
+  grid.add("Size", :left, kinds.map(kind => kind.size))
+  grid.add("Grade", :left, kinds.map(kind => kind.grade))
 }
 
 fn order_name(order: Order) -> Text { "{order.name} ({kind_name(order.kind)})" }
