@@ -20,7 +20,7 @@ const step_percent = 2
 // A line with more tables gets fewer moves for each, so that a large day is still quick to plan.
 const most_tables_searched_in_full = 12
 
-// Returns the fastest draft that it finds, however much that changes, or else `fastest` as it is.
+// Returns the fastest draft that it finds, however much it disrupts, or else `fastest` as it is.
 pub fn fastest_draft(
   demand: Demand,
   previous: [Lane],

@@ -1,4 +1,4 @@
-// A layout that's quick to change and to change back, for the search. Its tables and packers are
+// A layout that's quick to alter and to put back, for the search. Its tables and packers are
 // positions in the line's lists, and a job is a position in the list of kinds to pack.
 part proofs/draft
 
@@ -32,7 +32,10 @@ pub type Draft {
   pub readonly posts: List<Size?>,  // each packer's table
   pub readonly previous_posts: List<Size?>,
   pub readonly capacities: List<Int>,  // for each job
-  pub readonly changes: Int,  // the tables switched and packers moved since the previous layout
+
+  // The tables switched or opened since the previous layout, and the packers moved or made spare.
+  // Annealing charges for each. The changes that a plan lists, in changes.stet, leave out the last.
+  pub readonly disruptions: Int,
 }
 
 // Whether its totals are right, each table can pack its job, and none has more packers than places.
@@ -110,7 +113,7 @@ pub fn Draft.new(line: Line, kinds: [Kind], homes: [Size], previous: [Lane]) -> 
     posts: line.packers.map(_ => none),
     previous_posts,
     capacities: List.filled(kinds.size, 0),
-    changes: 0,
+    disruptions: 0,
   }
 
   for packer in 0..line.packers.size {
@@ -159,7 +162,7 @@ fn Draft.free_packer(self, homes: [Size]) -> Size {
   }) else panic("there's a packer for each home table")
 }
 
-// Makes the move and returns the one that undoes it. Returns none, and changes nothing, if the move
+// Makes the move and returns the one that undoes it. Returns none, and does nothing, if the move
 // would overfill a table or give it a kind that it can't pack.
 pub fn Draft.apply(edit self, move: Move) -> Move? {
   proved require @is_sound()
@@ -291,15 +294,15 @@ fn Draft.set_post(edit self, packer: Size, post: Size?) {
   @tally_packer(packer, 1)
 }
 
-// A packer whose table has finished its kind can become spare without that counting as a move.
-fn Draft.has_moved(self, packer: Size) -> Bool {
+// A packer whose table has finished its kind can become spare at no cost.
+fn Draft.is_disrupted(self, packer: Size) -> Bool {
   if @posts[packer] is some(table) { return @previous_posts[packer] != table }
   @previous_posts[packer] is some(table) and @stations[table].previous_job is not none
 }
 
 // Adds a packer to the totals, or with a `sign` of -1, takes them out.
 fn Draft.tally_packer(edit self, packer: Size, sign: Int) {
-  if @has_moved(packer) { @changes += sign }
+  if @is_disrupted(packer) { @disruptions += sign }
   table = @posts[packer] else return
 
   @tally(table, -1)
@@ -314,7 +317,7 @@ fn Draft.tally(edit self, table: Size, sign: Int) {
 
   job = @stations[table].job else panic("a table with a crew has a job")
   @capacities[job] += sign * min(@stations[table].top_rate, @stations[table].crew_rate)
-  if @stations[table].previous_job != job { @changes += sign }
+  if @stations[table].previous_job != job { @disruptions += sign }
 }
 
 // It's none if the table is idle.

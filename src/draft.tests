@@ -22,7 +22,7 @@ test "a new kind takes a packer who is free, and the others stay" {
   previous = [staying, Lane(line.tables[3], kind("C"), [line.packers[2]])]
   draft = Draft(line, kinds, [0, 1], previous)
   expect draft.lanes() == [staying, Lane(line.tables[1], kind("B"), [line.packers[2]])]
-  expect draft.changes == 2
+  expect draft.disruptions == 2
 }
 
 test "if nobody is free, a new kind takes a packer from a table that has two" {
@@ -62,6 +62,6 @@ test "any moves keep the layout workable and its totals right, and can be undone
     lanes = draft.lanes()
     expect layout.is_workable(line, lanes)
     expect draft.capacities == kinds.map(packed => layout.capacity(line, lanes, :tables(packed)))
-    expect draft.changes == lanes.size + lanes.sum(lane => lane.crew.size)
+    expect draft.disruptions == lanes.size + lanes.sum(lane => lane.crew.size)
   }
 }

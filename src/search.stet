@@ -1,5 +1,5 @@
 // Looks for the layout that lets the belt run fastest, by simulated annealing: it tries small
-// changes at random, and keeps those that help, and early on some that don't. A common kind loads
+// moves at random, and keeps those that help, and early on some that don't. A common kind loads
 // its tables the most, so that's where tables and packers end up. It may miss the very best layout.
 import random
 import ./breakout
@@ -13,15 +13,15 @@ import ./margin { Margin }
 import ./seating
 
 // Switching every table and moving every packer is only worth it for this share of the belt rate.
-// Each change has to earn its part of that, so that people aren't moved for next to nothing.
-const cost_of_changing_everything = 0.05
+// Each disruption has to earn its part of that, so that people aren't moved for next to nothing.
+const cost_of_disrupting_everything = 0.05
 
 // The tests compare what these settings find with an exhaustive search.
 const moves_per_table_or_packer = 1000
 const restarts = 4
 const restart_temperature = 0.1
 
-// These are in units of the cost of one change. A cool run leaves most people where they are.
+// These are in units of the cost of one disruption. A cool run leaves most people where they are.
 const refining_temperatures = [2.0, 2.0, 1.0, 1.0]
 const last_temperature = 0.1
 
@@ -59,11 +59,11 @@ pub fn best_lanes(
 
   fastest = breakout.fastest_draft(demand, previous, best, edit rng)
   if demand.belt_rate(fastest) > demand.belt_rate(best) {
-    anneal(line, goal, fastest, goal.change_cost, edit best, edit rng)
+    anneal(line, goal, fastest, goal.disruption_cost, edit best, edit rng)
     refine(line, goal, edit best, edit rng)
 
     // A score doesn't round the belt rate down, which on a slow line can lose more than is saved.
-    least_rate = (1.0 - cost_of_changing_everything) * F64(demand.belt_rate(fastest))
+    least_rate = (1.0 - cost_of_disrupting_everything) * F64(demand.belt_rate(fastest))
     if F64(demand.belt_rate(best)) < least_rate { best = fastest }
   }
 
@@ -76,14 +76,14 @@ pub fn best_lanes(
 type Goal {
   shares: List<F64>,  // each job's share of the fruit, with any margin
   least_load: F64,    // that of the belt or the bins, which no layout can improve on
-  change_cost: F64,
+  disruption_cost: F64,
 }
 
 fn Goal.new(line: Line, demand: Demand) -> Goal {
   Goal {
     shares: demand.shares.map(share => share.fraction()),
     least_load: 1.0 / F64(demand.top_rate),
-    change_cost: cost_of_changing_everything / F64(line.tables.size + line.packers.size),
+    disruption_cost: cost_of_disrupting_everything / F64(line.tables.size + line.packers.size),
   }
 }
 
@@ -112,7 +112,7 @@ fn Goal.score(self, draft: Draft) -> Score? {
     crowding += (@shares[job] / (F64(capacity) * largest)).powi(sharpness)
   }
 
-  exact = largest.ln() + @change_cost * F64(draft.changes)
+  exact = largest.ln() + @disruption_cost * F64(draft.disruptions)
   Score { exact, smooth: exact + crowding.ln() / F64(sharpness) }
 }
 
@@ -121,7 +121,7 @@ fn refine(line: Line, goal: Goal, edit best: Draft, edit rng: random.Rng) {
   claim best.is_usable() and best.is_for(old best.line, old best.kinds)
 
   for temperature in refining_temperatures {
-    anneal(line, goal, copy best, temperature * goal.change_cost, edit best, edit rng)
+    anneal(line, goal, copy best, temperature * goal.disruption_cost, edit best, edit rng)
   }
 }
 
@@ -141,7 +141,7 @@ fn anneal(
   var best_score = goal.score(best)?.exact else panic("each job starts with a packer")
   var temperature = first_temperature
   moves = moves_per_table_or_packer * (line.tables.size + line.packers.size)
-  cooling = (last_temperature * goal.change_cost / first_temperature).pow(1.0 / F64(moves))
+  cooling = (last_temperature * goal.disruption_cost / first_temperature).pow(1.0 / F64(moves))
 
   for _ in 0..moves {
     // The wandering draft always keeps to the line's rules.
