@@ -8,12 +8,11 @@ import random
 import ./demand { Demand, Need, short_job }
 import ./draft { Draft, capacities_show_staffing }
 import ./layout { Lane }
-import ./seating
 
 // test/narrow.py measures what these settings find.
 const attempts = 16
 const rounds_per_attempt = 125
-const moves_per_table_or_packer = 10  // in each round
+const moves_per_round = 10  // for each table and each packer
 const weight_growth = 1.5
 const step_percent = 2
 
@@ -31,9 +30,8 @@ pub fn fastest_draft(
   claim result.is_usable() and result.is_for(old fastest.line, old fastest.kinds)
 
   for _ in 0..attempts {
-    homes = seating.random_home_tables(fastest.line, fastest.kinds, edit rng)
-      else panic("the kinds fit on the line")
-    outrun(demand, Draft(fastest.line, fastest.kinds, homes, previous), edit fastest, edit rng)
+    fresh = Draft.at_random(fastest.line, fastest.kinds, previous, edit rng)
+    outrun(demand, fresh, edit fastest, edit rng)
   }
 
   fastest
@@ -72,7 +70,7 @@ fn lessen_shortfall(needs: [Need], weights: [F64], edit draft: Draft, edit rng: 
   claim draft.is_sound() and draft.is_for(old draft.line, old draft.kinds)
 
   tables = draft.line.tables.size
-  in_full = moves_per_table_or_packer * (tables + draft.line.packers.size)
+  in_full = moves_per_round * (tables + draft.line.packers.size)
   var least = shortfall(draft, needs, weights)
   for _ in 0..in_full * min(tables, most_tables_searched_in_full) / tables {
     undo = draft.apply(draft.random_move(edit rng)) else continue

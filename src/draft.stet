@@ -148,6 +148,14 @@ pub fn Draft.new(line: Line, kinds: [Kind], homes: [Size], previous: [Lane]) -> 
   draft
 }
 
+// Does the same with home tables that are picked at random. The kinds have to fit on the line.
+pub fn Draft.at_random(line: Line, kinds: [Kind], previous: [Lane], edit rng: random.Rng) -> Draft {
+  claim result.is_usable() and result.is_for(line, kinds)
+
+  homes = seating.random_home_tables(line, kinds, edit rng) else panic("the kinds fit on the line")
+  Draft(line, kinds, homes, previous)
+}
+
 // A packer who can leave without emptying a home table, and if possible one who is spare.
 fn Draft.free_packer(self, homes: [Size]) -> Size {
   proved require @is_sound() and homes.size <= @posts.size

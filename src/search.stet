@@ -1,31 +1,17 @@
-// Looks for the layout that lets the belt run fastest, by simulated annealing: it tries small
-// moves at random, and keeps those that help, and early on some that don't. A common kind loads
-// its tables the most, so that's where tables and packers end up. It may miss the very best layout.
+// Looks for the layout that lets the belt run fastest, and that disrupts the previous one little.
+// Annealing does most of that, a breakout search finds faster layouts that annealing can't reach,
+// and last, the changes that gain nothing are taken back. It may miss the very best layout.
 import random
+import ./annealing { Goal }
 import ./breakout
 import ./changes
 import ./crop { Kind, Mix }
 import ./demand { Demand }
-import ./draft { Draft, capacities_show_staffing }
+import ./draft { Draft }
 import ./layout { Lane }
 import ./line { Line }
 import ./margin { Margin }
 import ./seating
-
-// Switching every table and moving every packer is only worth it for this share of the belt rate.
-// Each disruption has to earn its part of that, so that people aren't moved for next to nothing.
-const cost_of_disrupting_everything = 0.05
-
-// The tests compare what these settings find with an exhaustive search.
-const moves_per_table_or_packer = 1000
-const restarts = 4
-const restart_temperature = 0.1
-
-// These are in units of the cost of one disruption. A cool run leaves most people where they are.
-const refining_temperatures = [2.0, 2.0, 1.0, 1.0]
-const last_temperature = 0.1
-
-const sharpness = 32  // The higher it is, the closer a smooth score is to the exact one.
 
 // Returns lanes that pack each of the kinds, which have to fit on the line together. The same
 // input always gives the same lanes.
@@ -41,124 +27,39 @@ pub fn best_lanes(
   if kinds.is_empty() { return [] }
 
   homes = seating.home_tables(line, kinds, previous) else panic("the kinds fit on the line")
-  start = Draft(line, kinds, homes, previous)
-  demand = Demand(start, mix, margin)
+  var best = Draft(line, kinds, homes, previous), rng = random.new(0)
+  demand = Demand(best, mix, margin)
   goal = Goal(line, demand)
-  var best = start, rng = random.new(0)
-  refine(line, goal, edit best, edit rng)
 
-  // A cool run stays near the previous layout, so these start afresh.
-  for _ in 0..restarts {
-    other_homes =
-      seating.random_home_tables(line, kinds, edit rng) else panic("the kinds fit on the line")
-    fresh = Draft(line, kinds, other_homes, previous)
-    anneal(line, goal, fresh, restart_temperature, edit best, edit rng)
-  }
-
-  refine(line, goal, edit best, edit rng)
-
+  annealing.improve(goal, previous, edit best, edit rng)
   fastest = breakout.fastest_draft(demand, previous, best, edit rng)
-  if demand.belt_rate(fastest) > demand.belt_rate(best) {
-    anneal(line, goal, fastest, goal.disruption_cost, edit best, edit rng)
-    refine(line, goal, edit best, edit rng)
-
-    // A score doesn't round the belt rate down, which on a slow line can lose more than is saved.
-    least_rate = (1.0 - cost_of_disrupting_everything) * F64(demand.belt_rate(fastest))
-    if F64(demand.belt_rate(best)) < least_rate { best = fastest }
-  }
-
+  catch_up_with(fastest, demand, goal, edit best, edit rng)
   changes.take_back_needless(demand, edit best)
   best.lanes()
 }
 
-// What a draft is judged by. A load is the minutes that each fruit on the belt costs, so the
-// largest load sets the belt rate.
-type Goal {
-  shares: List<F64>,  // each job's share of the fruit, with any margin
-  least_load: F64,    // that of the belt or the bins, which no layout can improve on
-  disruption_cost: F64,
-}
-
-fn Goal.new(line: Line, demand: Demand) -> Goal {
-  Goal {
-    shares: demand.shares.map(share => share.fraction()),
-    least_load: 1.0 / F64(demand.top_rate),
-    disruption_cost: cost_of_disrupting_everything / F64(line.tables.size + line.packers.size),
-  }
-}
-
-// Lower is better. A difference of 0.01 is about 1% of the belt rate.
-data Score {
-  exact: F64,
-
-  // This also counts the jobs that are nearly the busiest, so that the search has a slope to follow
-  // when several of them have to be helped before the belt can go faster.
-  smooth: F64,
-}
-
-// Returns none if a job has no packer.
-fn Goal.score(self, draft: Draft) -> Score? {
-  proved require draft.is_sound()
-  claim (result is not none) == draft.staffs_every_job() by { capacities_show_staffing(draft) }
-
-  var largest = @least_load
-  for job, capacity in draft.capacities {
-    if capacity == 0 { return none }
-    largest = max(largest, @shares[job] / F64(capacity))
-  }
-
-  var crowding = (@least_load / largest).powi(sharpness)
-  for job, capacity in draft.capacities {
-    crowding += (@shares[job] / (F64(capacity) * largest)).powi(sharpness)
-  }
-
-  exact = largest.ln() + @disruption_cost * F64(draft.disruptions)
-  Score { exact, smooth: exact + crowding.ln() / F64(sharpness) }
-}
-
-fn refine(line: Line, goal: Goal, edit best: Draft, edit rng: random.Rng) {
-  proved require best.is_usable()
-  claim best.is_usable() and best.is_for(old best.line, old best.kinds)
-
-  for temperature in refining_temperatures {
-    anneal(line, goal, copy best, temperature * goal.disruption_cost, edit best, edit rng)
-  }
-}
-
-// Wanders from `draft`, and replaces `best` whenever it meets a better draft.
-fn anneal(
-  line: Line,
+// The breakout search pays no heed to disruptions, so this looks near its draft for one with fewer.
+fn catch_up_with(
+  take fastest: Draft,
+  demand: Demand,
   goal: Goal,
-  take draft: Draft,
-  first_temperature: F64,
   edit best: Draft,
   edit rng: random.Rng,
 ) {
-  proved require draft.is_usable() and best.is_usable() and draft.is_for(best.line, best.kinds)
+  from fastest
+
+  proved require fastest.is_usable() and best.is_usable() and fastest.is_for(best.line, best.kinds)
   claim best.is_usable() and best.is_for(old best.line, old best.kinds)
 
-  var score = goal.score(draft) else panic("each job starts with a packer")
-  var best_score = goal.score(best)?.exact else panic("each job starts with a packer")
-  var temperature = first_temperature
-  moves = moves_per_table_or_packer * (line.tables.size + line.packers.size)
-  cooling = (last_temperature * goal.disruption_cost / first_temperature).pow(1.0 / F64(moves))
+  fastest_rate = demand.belt_rate(fastest)
+  if fastest_rate <= demand.belt_rate(best) { return }
 
-  for _ in 0..moves {
-    // The wandering draft always keeps to the line's rules.
-    invariant draft.is_sound() and draft.is_for(old best.line, old best.kinds)
+  annealing.improve_from(fastest, goal, edit best, edit rng)
+  if gives_up_too_much(demand.belt_rate(best), fastest_rate) { best = fastest }
+}
 
-    // The best one also staffs every job.
-    invariant best.is_usable() and best.is_for(old best.line, old best.kinds)
-
-    temperature *= cooling
-    undo = draft.apply(draft.random_move(edit rng)) else continue
-    allowance = -temperature * (1.0 - rng.float()).ln()
-    if goal.score(draft) is some(next) and next.smooth <= score.smooth + allowance {
-      score = next
-      if score.exact < best_score { (best, best_score) = (copy draft, score.exact) }
-    } else {
-      prove draft.allows(undo)  // So this never panics.
-      _ = draft.apply(undo) else panic("a move can be undone")
-    }
-  }
+// Annealing doesn't round the belt rate down, so on a slow line it can give up more of the rate
+// than any saving in disruptions is worth.
+fn gives_up_too_much(belt_rate: Int, fastest_rate: Int) -> Bool {
+  F64(belt_rate) < (1.0 - annealing.cost_of_disrupting_everything) * F64(fastest_rate)
 }
