@@ -54,7 +54,7 @@ fn catch_up_with(
   fastest_rate = demand.belt_rate(fastest)
   if fastest_rate <= demand.belt_rate(best) { return }
 
-  annealing.improve_from(fastest, goal, edit best, edit rng)
+  annealing.improve_from(copy fastest, goal, edit best, edit rng)
   if gives_up_too_much(demand.belt_rate(best), fastest_rate) { best = fastest }
 }
 
