@@ -1,13 +1,8 @@
 // Takes back changes that gain nothing. Annealing can leave those, since its smooth score favors
 // room to spare, it doesn't round the belt rate, and some changes can only be taken back together.
 import ./demand { Demand, Need, short_job }
-import ./draft { Draft, Move, capacities_show_staffing }
-import ./line { Line }
-
-// What the plan tells people to do. It isn't a change to close a table, or to make a packer spare.
-type Change =
-  | switch(table: Size, job: Size)  // or open it, if it was idle
-  | move(packer: Size, table: Size)
+import ./draft { Draft, capacities_show_staffing }
+import ./trial { Change, Trial }
 
 const most_left_out = 3
 
@@ -53,8 +48,8 @@ fn fewer_changes(draft: Draft, changes: [Change], needs: [Need]) -> List<Change>
   }
 
   for count in 1..=most_left_out {
-    // Leaving out a change that takes nothing from any job can't make up for leaving out another.
-    candidates = changes.filter(change => count == 1 or trial.may_take_from_a_job(change))
+    // If several can go and one of them only adds, the rest could go without it, and were tried.
+    candidates = changes.filter(change => count == 1 or not trial.only_adds(change))
     needless = trial.needless_among(candidates, count, needs) else continue
     return without(changes, needless)
   }
@@ -66,20 +61,25 @@ fn without(changes: [Change], left_out: [Change]) -> List<Change> {
   changes.filter(change => not left_out.has(change))
 }
 
-// If the second change only fills the gap that the first leaves, its table or packer could take on
-// the first one's new work instead.
+// Returns one change that might do for both, if the second only fills the gap that the first
+// leaves. If Ana moves from T1 to T2, and Bo moves to T1, then Ana could stay and Bo go straight to
+// T2. The same goes for a table that takes over the job that another has left.
 fn shortcut(first: Change, second: Change, draft: Draft) -> Change? {
   match (first, second) {
-    (:switch(table, job), :switch(other, gap)) if draft.previous_job(table) == gap => {
-      is_able = draft.line.tables[other].can_pack(draft.kinds[job])
-      if is_able and draft.previous_job(other) != job { :switch(other, job) } else { none }
+    (:move(leaver, table), :move(filler, gap)) => {
+      fills_the_gap = draft.previous_posts[leaver] == gap
+      is_a_change = draft.previous_posts[filler] != table
+      if fills_the_gap and is_a_change { :move(filler, table) } else { none }
     }
-    (:move(packer, table), :move(other, gap))
-      if draft.previous_posts[packer] == gap => if draft.previous_posts[other] != table {
-        :move(other, table)
+    (:switch(leaver, job), :switch(filler, gap)) => {
+      fills_the_gap = draft.previous_job(leaver) == gap
+      is_a_change = draft.previous_job(filler) != job
+      if fills_the_gap and is_a_change and draft.can_do(filler, job) {
+        :switch(filler, job)
       } else {
         none
       }
+    }
     else => none
   }
 }
@@ -104,159 +104,15 @@ fn changes_in(draft: Draft) -> List<Change> {
 // The changes that could each help a job alone. Opening a table takes a move as well.
 fn single_changes_for(job: Size, draft: Draft) -> List<Change> {
   var changes = List<Change>()
-  for at, table in draft.line.tables {
-    if draft.previous_job(at) == job {
+  for table in 0..draft.line.tables.size {
+    if draft.previous_job(table) == job {
       for packer, post in draft.previous_posts {
-        if post != at { changes.push(:move(packer, at)) }
+        if post != table { changes.push(:move(packer, table)) }
       }
-    } else if table.can_pack(draft.kinds[job]) {
-      changes.push(:switch(at, job))
+    } else if draft.can_do(table, job) {
+      changes.push(:switch(table, job))
     }
   }
 
   changes
-}
-
-// The fastest layout that has just some changes. Those who don't move stay where they were, but the
-// slowest are spare if their table is overfull, and so is the crew of a table that has no job.
-type Trial {
-  line: read Line,
-  tables: List<TrialTable>,
-  previous_posts: [Size?],
-  is_moving: List<Bool>,  // for each packer
-  capacities: List<Int>,  // for each job
-}
-
-type TrialTable {
-  previous_job: Size?,
-  previous_crew: List<Size>,  // fastest first
-  job: Size?,
-  newcomers: List<Size> = [],
-  rate: Int = 0,
-}
-
-fn Trial.new(draft: Draft, changes: [Change]) -> Trial {
-  line = draft.line
-  fastest_first = List
-    .filled_by(line.packers.size, packer => Size(packer))
-    .sorted_by(packer => -line.packers[packer].rate)
-  var trial = Trial {
-    line,
-    tables: List.filled_by(line.tables.size, table => TrialTable {
-      previous_job: draft.previous_job(table),
-      previous_crew: fastest_first.filter(packer => draft.previous_posts[packer] == table),
-      job: draft.previous_job(table),
-    }),
-    previous_posts: draft.previous_posts,
-    is_moving: line.packers.map(_ => false),
-    capacities: draft.kinds.map(_ => 0),
-  }
-
-  for table in 0..line.tables.size { trial.recount(table) }
-  for change in changes { trial.make(change) }
-  trial
-}
-
-fn Trial.meets(self, needs: [Need]) -> Bool { short_job(@capacities, needs) is none }
-
-// Whether it would meet the needs with `instead` in place of some changes. It's left as it was.
-fn Trial.can_replace(edit self, changes: [Change], instead: Change, needs: [Need]) -> Bool {
-  for change in changes { @take_back(change) }
-  @make(instead)
-  is_enough = @meets(needs)
-  @take_back(instead)
-  for change in changes { @make(change) }
-  is_enough
-}
-
-// Finds `count` of the candidates that the trial can do without, and leaves it as it was.
-fn Trial.needless_among(
-  edit self,
-  candidates: [Change],
-  count: Size,
-  needs: [Need],
-) -> List<Change>? {
-  if count == 0 {
-    return if @meets(needs) { [] } else { none }
-  }
-
-  for at, change in candidates {
-    @take_back(change)
-    found = @needless_among(candidates[at + 1..], count - 1, needs)
-    @make(change)
-    if found is some(others) { return others + [change] }
-  }
-
-  none
-}
-
-fn Trial.may_take_from_a_job(self, change: Change) -> Bool {
-  match change {
-    :switch(table, _) => @tables[table].previous_job is not none
-    :move(packer, table) =>
-      @previous_posts[packer] is not none or not @tables[table].previous_crew.is_empty()
-  }
-}
-
-fn Trial.make(edit self, change: Change) {
-  match change {
-    :switch(table, job) => @set_job(table, job)
-    :move(packer, table) => @set_moving(packer, table, true)
-  }
-}
-
-fn Trial.take_back(edit self, change: Change) {
-  match change {
-    :switch(table, _) => @set_job(table, @tables[table].previous_job)
-    :move(packer, table) => @set_moving(packer, table, false)
-  }
-}
-
-fn Trial.set_job(edit self, at: Size, job: Size?) {
-  edit table = @tables[at]
-  if table.job is some(left) { @capacities[left] -= table.rate }
-  if job is some(joined) { @capacities[joined] += table.rate }
-  table.job = job
-}
-
-fn Trial.set_moving(edit self, packer: Size, to: Size, is_moving: Bool) {
-  edit newcomers = @tables[to].newcomers
-  if is_moving { newcomers.push(packer) } else { newcomers.retain(other => other != packer) }
-  @is_moving[packer] = is_moving
-
-  @recount(to)
-  if @previous_posts[packer] is some(from) { @recount(from) }
-}
-
-fn Trial.recount(edit self, table: Size) {
-  var crew_rate = 0
-  @each_in_crew(table, packer => { crew_rate += @line.packers[packer].rate })
-
-  rate = min(crew_rate, @line.tables[table].rate)
-  if @tables[table].job is some(job) { @capacities[job] += rate - @tables[table].rate }
-  @tables[table].rate = rate
-}
-
-fn Trial.each_in_crew(self, table: Size, visit: fn(Size)) {
-  for packer in @tables[table].newcomers { visit(packer) }
-
-  var room = @line.tables[table].places - @tables[table].newcomers.size
-  for packer in @tables[table].previous_crew {
-    if room > 0 and not @is_moving[packer] {
-      visit(packer)
-      room -= 1
-    }
-  }
-}
-
-// The moves that turn any draft into this layout.
-fn Trial.moves(self) -> List<Move> {
-  var moves = List.filled_by(@line.packers.size, packer => Move.send(packer, none))
-  for at, table in @tables {
-    job = table.job else continue
-    moves.push(:switch_table(at, job))
-    @each_in_crew(at, packer => moves.push(:send(packer, at)))
-  }
-
-  moves
 }

@@ -34,7 +34,7 @@ pub type Draft {
   pub readonly capacities: List<Int>,  // for each job
 
   // The tables switched or opened since the previous layout, and the packers moved or made spare.
-  // Annealing charges for each. The changes that a plan lists, in changes.stet, leave out the last.
+  // Annealing charges for each. Making a packer spare is the only one that isn't also a Change.
   pub readonly disruptions: Int,
 }
 
@@ -335,6 +335,8 @@ pub fn Draft.job(self, table: Size) -> Size? {
 
 // It's none if the table was idle, or its kind is finished.
 pub fn Draft.previous_job(self, table: Size) -> Size? { @stations[table].previous_job }
+
+pub fn Draft.can_do(self, table: Size, job: Size) -> Bool { @stations[table].can_do[job] }
 
 pub fn Draft.lanes(self) -> List<Lane> {
   proved require @is_sound()
