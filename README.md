@@ -98,12 +98,13 @@ A *kind* is one size and grade. A *group* is the tables that are packing one kin
 - Each order gets the same trays from each crop as it does without a margin.
 - At risk is between 0 and Packed. It's Packed less the order's trays on the day of low shares, or 0 if that day gives more. Working out that day's trays is only tested.
 
-**Checked on every run:** that the library which first matches kinds to tables gives each kind a different one, and that every kind's tables still keep up once needless changes are taken back. The proof that a served order has a table rests on those. If either failed, or an index or a number were out of range, the program would stop with no plan.
+**Checked on every run:** that the library which first matches kinds to tables gives each kind a different one. The proof that a served order has a table rests on that. If it didn't, or an index or a number were out of range, the program would stop with no plan.
 
 **Only tested:**
 - Reading the files, which includes giving each crop its own grower's sample.
 - That each ordered kind is found a table and a packer whenever that can be done, and that no table is given to an order that can't get a tray.
 - The printed text, which includes the times, the switches and moves, which stage names a crop's bottleneck, and whether a bottleneck is put down to packers or to a table's rate. test/large.py works out the plan's figures again from the files, for a large line and a cramped one, with and without a margin, and with one load or many from each grower.
+- That taking back needless changes never slows the belt.
 - That leaving out up to three of a stage's changes, or all of them, would slow the belt, and that no single change would do in place of several.
 - How fast the layout is, and how few people it moves. On the tests' lines, it's within 1% of the best with four tables, and uses at least 97% of the packers' speed with 30.
 

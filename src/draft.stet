@@ -6,6 +6,7 @@ import random
 import ./crop { Kind }
 import ./layout { Lane }
 import ./line { Line, Packer, Rate, Table }
+import ./roster { Roster, has_packer, may_have }
 import ./seating
 
 pub type Move =
@@ -328,15 +329,88 @@ fn Draft.tally(edit self, table: Size, sign: Int) {
   if @stations[table].previous_job != job { @disruptions += sign }
 }
 
-// It's none if the table is idle.
-pub fn Draft.job(self, table: Size) -> Size? {
-  if @stations[table].crew_size > 0 { @stations[table].job } else { none }
+// It's none if the table was idle, or its kind is finished.
+pub fn Draft.previous_job(self, table: Size) -> Size? {
+  claim if @is_sound() { may_have(@line, @kinds, table, result) }
+
+  @stations[table].previous_job
 }
 
-// It's none if the table was idle, or its kind is finished.
-pub fn Draft.previous_job(self, table: Size) -> Size? { @stations[table].previous_job }
+pub fn Draft.can_do(self, table: Size, job: Size) -> Bool {
+  claim if @is_sound() and result { may_have(@line, @kinds, table, job) }
 
-pub fn Draft.can_do(self, table: Size, job: Size) -> Bool { @stations[table].can_do[job] }
+  @stations[table].can_do[job]
+}
+
+pub fn Draft.previous_roster(self) -> Roster {
+  proved require @is_sound()
+  claim result.suits(@line, @kinds)
+
+  Roster { jobs: @stations.map(station => station.previous_job), posts: @previous_posts }
+}
+
+// The previous roster, with the draft's switches and moves. It closes no table, and spares nobody.
+pub fn Draft.roster(self) -> Roster {
+  proved require @is_usable()
+  claim result.is_usable(@line, @kinds)
+
+  Roster {
+    jobs: @stations.map(station => if station.crew_size > 0 {
+      station.job
+    } else {
+      station.previous_job
+    }),
+    posts: List.filled_by(@posts.size, packer => @posts[packer] else @previous_posts[packer]),
+  }
+}
+
+// Lays the draft out as the roster says. Packers whose table has no job are spare, and if a table
+// is overfull, so are the slowest of those who were there before.
+pub fn Draft.follow(edit self, roster: Roster) {
+  proved require @is_sound() and roster.is_usable(@line, @kinds)
+  claim @is_usable() and @is_for(old @line, old @kinds)
+
+  for packer in 0..@posts.size {
+    invariant @is_sound() and @is_for(old @line, old @kinds)
+    invariant every done in 0..packer { @posts[done] is none }
+
+    @set_post(packer, none)
+  }
+
+  for table, given in roster.jobs {
+    invariant @is_sound() and @is_for(old @line, old @kinds) and @has_jobs(roster, table)
+    invariant every post in @posts { post is none }
+
+    if given is some(job) { @set_job(table, job) }
+  }
+
+  queue = @packers_by_speed().sorted_by(packer => roster.posts[packer] == @previous_posts[packer])
+  for done, packer in queue {
+    invariant @is_sound() and @is_for(old @line, old @kinds) and @has_jobs(roster, roster.jobs.size)
+    invariant every at, post in @posts { post is none or post == roster.posts[at] }
+
+    // A packer is only turned away from a table that has somebody.
+    invariant every at in 0..done {
+      if roster.posts[queue[at]] is some(table)
+          and table < roster.jobs.size
+          and roster.jobs[table] is not none {
+        @stations[table].crew_size > 0
+      }
+    }
+
+    table = roster.posts[packer] else continue
+    if roster.jobs[table] is not none and @has_room(table) { @set_post(packer, table) }
+  }
+}
+
+// The fastest comes first.
+pub fn Draft.packers_by_speed(self) -> List<Size> {
+  claim every packer in result { packer < @line.packers.size }
+  claim every packer in 0..@line.packers.size { result.has(packer) }
+
+  packers = List.filled_by(@line.packers.size, packer => Size(packer))
+  packers.sorted_by(packer => -@line.packers[packer].rate)
+}
 
 pub fn Draft.lanes(self) -> List<Lane> {
   proved require @is_sound()

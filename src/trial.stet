@@ -5,158 +5,223 @@
 // be reseated. A stage can have over a hundred changes, and every three of them are tried, so a
 // trial only recounts the one or two tables that a change touches.
 import ./demand { Need, short_job }
-import ./draft { Draft, Move }
-import ./line { Line }
+import ./draft { Draft }
+import ./roster { Roster, has_packer, may_have }
 
 // What the plan tells people to do. It isn't a change to close a table, or to make a packer spare.
 pub type Change =
   | switch(table: Size, job: Size)  // or open it, if it was idle
   | move(packer: Size, table: Size)
 
-// The fastest layout that has just some changes. Those who don't move stay where they were, but the
-// slowest are spare if their table is overfull, and so is the crew of a table that has no job.
+pub spec fn Change.suits(self, draft: Draft) -> Bool {
+  if self is :switch(table, job) { may_have(draft.line, draft.kinds, table, job) } else { true }
+}
+
+pub spec fn all_suit(changes: [Change], draft: Draft) -> Bool {
+  every change in changes { change.suits(draft) }
+}
+
+// A roster, with the capacities that the draft would have if it followed that.
 pub type Trial {
-  line: read Line,
+  pub readonly draft: read Draft,
   tables: List<TrialTable>,
-  previous_posts: [Size?],
-  is_moving: List<Bool>,               // for each packer
-  pub readonly capacities: List<Int>,  // for each job
+  posts: List<Size?>,     // each packer's table
+  capacities: List<Int>,  // for each job
 }
 
 type TrialTable {
-  previous_job: Size?,
-  previous_crew: List<Size>,  // fastest first
   job: Size?,
-  newcomers: List<Size> = [],
+  queue: List<Size> = [],  // those who move to it, and then its previous crew, fastest first
   rate: Int = 0,
 }
 
-pub fn Trial.new(draft: Draft, changes: [Change]) -> Trial {
-  line = draft.line
-  fastest_first = List
-    .filled_by(line.packers.size, packer => Size(packer))
-    .sorted_by(packer => -line.packers[packer].rate)
+// Whether each table can do its job, and any capacity comes from a table that has a packer.
+pub spec fn Trial.is_sound(self) -> Bool {
+  @draft.is_sound()
+    and @tables.size == @draft.line.tables.size
+    and @posts.size == @draft.line.packers.size
+    and @capacities.size == @draft.kinds.size
+    and (every at, table in @tables { may_have(@draft.line, @draft.kinds, at, table.job) })
+    and @is_tallied()
+    and every at, table in @tables { table.rate == 0 or has_packer(@posts, at) }
+}
+
+spec fn Trial.is_tallied(self) -> Bool {
+  every job, capacity in @capacities { capacity == @tables.sum(table => table.rate_for(job)) }
+}
+
+spec fn TrialTable.rate_for(self, job: Int) -> Int {
+  if @job is some(own) and own == job { @rate } else { 0 }
+}
+
+pub fn Trial.new(draft: Draft, roster: Roster) -> Trial {
+  from draft
+  proved require draft.is_sound() and roster.suits(draft.line, draft.kinds)
+  claim result.is_sound() and identical(result.draft, draft)
+
+  var queues = roster.jobs.map(_ => List<Size>())
+  for packer in draft.packers_by_speed() {
+    was = draft.previous_posts[packer]
+    if was is some(table) { queues[table].push(packer) }
+    if roster.posts[packer] is some(table) and was != table { queues[table].insert(0, packer) }
+  }
+
   var trial = Trial {
-    line,
-    tables: List.filled_by(line.tables.size, table => TrialTable {
-      previous_job: draft.previous_job(table),
-      previous_crew: fastest_first.filter(packer => draft.previous_posts[packer] == table),
-      job: draft.previous_job(table),
+    draft,
+    tables: List.filled_by(roster.jobs.size, at => TrialTable {
+      job: roster.jobs[at],
+      queue: queues[at],
     }),
-    previous_posts: draft.previous_posts,
-    is_moving: line.packers.map(_ => false),
+    posts: roster.posts,
     capacities: draft.kinds.map(_ => 0),
   }
 
-  for table in 0..line.tables.size { trial.recount(table) }
-  for change in changes { trial.make(change) }
+  for table in 0..roster.jobs.size {
+    invariant trial.is_sound() and identical(trial.draft, draft)
+
+    trial.recount(table)
+  }
+
   trial
 }
 
-fn Trial.meets(self, needs: [Need]) -> Bool { short_job(@capacities, needs) is none }
+pub fn Trial.roster(self) -> Roster {
+  proved require @is_usable()
+  claim result.is_usable(@draft.line, @draft.kinds)
 
-// Whether it would meet the needs with `instead` in place of some changes. It's left as it was.
-pub fn Trial.can_replace(edit self, changes: [Change], instead: Change, needs: [Need]) -> Bool {
-  for change in changes { @take_back(change) }
-  @make(instead)
-  is_enough = @meets(needs)
-  @take_back(instead)
-  for change in changes { @make(change) }
-  is_enough
+  Roster { jobs: @tables.map(table => table.job), posts: @posts }
 }
 
-// Finds `count` of the candidates that the trial can do without, and leaves it as it was.
-pub fn Trial.needless_among(
+// The first job whose tables can't take what they have to, if there is one.
+pub fn Trial.short_job(self, needs: [Need]) -> Size? {
+  proved require @is_sound()
+  claim if result is none { @is_usable() }
+
+  short_job(@capacities, needs)
+}
+
+pub spec fn Trial.is_usable(self) -> Bool {
+  @is_sound() and every capacity in @capacities { capacity > 0 }
+}
+
+// Makes `instead` in place of some changes if that meets the needs, and otherwise does nothing.
+pub fn Trial.try_replacing(edit self, changes: [Change], instead: Change, needs: [Need]) -> Bool {
+  proved require @is_sound() and all_suit(changes, @draft) and instead.suits(@draft)
+  claim @is_sound() and if result { @is_usable() }
+
+  for change in changes {
+    invariant @is_sound()
+
+    @take_back(change)
+  }
+
+  @make(instead)
+  if @short_job(needs) is none { return true }
+
+  @take_back(instead)
+  for change in changes {
+    invariant @is_sound()
+
+    @make(change)
+  }
+
+  false
+}
+
+// Leaves out `count` of the candidates that it can meet the needs without, and returns them. If
+// there aren't that many, it does nothing.
+pub fn Trial.try_leaving_out(
   edit self,
   candidates: [Change],
   count: Size,
   needs: [Need],
 ) -> List<Change>? {
+  proved require @is_sound() and all_suit(candidates, @draft)
+  claim @is_sound() and identical(@draft, old @draft)
+  claim if result is not none { @is_usable() }
+
   if count == 0 {
-    return if @meets(needs) { [] } else { none }
+    return if @short_job(needs) is none { [] } else { none }
   }
 
   for at, change in candidates {
+    invariant @is_sound() and identical(@draft, old @draft)
+
     @take_back(change)
-    found = @needless_among(candidates[at + 1..], count - 1, needs)
-    @make(change)
+    found = @try_leaving_out(candidates[at + 1..], count - 1, needs)
     if found is some(others) { return others + [change] }
+    @make(change)
   }
 
   none
 }
 
-// Whether the change uses only what was going unused, so that no job could gain by leaving it out.
-pub fn Trial.only_adds(self, change: Change) -> Bool {
+fn Trial.make(edit self, change: Change) {
+  proved require @is_sound() and change.suits(@draft)
+  claim @is_sound()
+
   match change {
-    :switch(table, _) => @tables[table].previous_job is none
+    :switch(table, job) => @set_job(table, job)
     :move(packer, table) => {
-      was_spare = @previous_posts[packer] is none
-      displaces_nobody = @tables[table].previous_crew.is_empty()
-      was_spare and displaces_nobody
+      @tables[table].queue.insert(0, packer)
+      @set_post(packer, table)
     }
   }
 }
 
-fn Trial.make(edit self, change: Change) {
-  match change {
-    :switch(table, job) => @set_job(table, job)
-    :move(packer, table) => @set_moving(packer, table, true)
-  }
-}
-
 fn Trial.take_back(edit self, change: Change) {
+  proved require @is_sound()
+  claim @is_sound()
+
   match change {
-    :switch(table, _) => @set_job(table, @tables[table].previous_job)
-    :move(packer, table) => @set_moving(packer, table, false)
+    :switch(table, _) => @set_job(table, @draft.previous_job(table))
+    :move(packer, table) => {
+      @tables[table].queue.retain(other => other != packer)
+      @set_post(packer, @draft.previous_posts[packer])
+    }
   }
 }
 
 fn Trial.set_job(edit self, at: Size, job: Size?) {
+  proved require @is_sound() and may_have(@draft.line, @draft.kinds, at, job)
+  claim @is_sound()
+
   edit table = @tables[at]
   if table.job is some(left) { @capacities[left] -= table.rate }
   if job is some(joined) { @capacities[joined] += table.rate }
   table.job = job
 }
 
-fn Trial.set_moving(edit self, packer: Size, to: Size, is_moving: Bool) {
-  edit newcomers = @tables[to].newcomers
-  if is_moving { newcomers.push(packer) } else { newcomers.retain(other => other != packer) }
-  @is_moving[packer] = is_moving
+fn Trial.set_post(edit self, packer: Size, post: Size?) {
+  proved require @is_sound()
+  claim @is_sound()
 
-  @recount(to)
-  if @previous_posts[packer] is some(from) { @recount(from) }
+  was = replace(edit @posts[packer], post)
+  if was is some(left) { @recount(left) }
+  if post is some(joined) { @recount(joined) }
 }
 
-fn Trial.recount(edit self, table: Size) {
-  var crew_rate = 0
-  @each_in_crew(table, packer => { crew_rate += @line.packers[packer].rate })
-
-  rate = min(crew_rate, @line.tables[table].rate)
-  if @tables[table].job is some(job) { @capacities[job] += rate - @tables[table].rate }
-  @tables[table].rate = rate
+fn Trial.recount(edit self, at: Size) {
+  rate = @rate_of(at)
+  edit table = @tables[at]
+  if table.job is some(job) { @capacities[job] += rate - table.rate }
+  table.rate = rate
 }
 
-fn Trial.each_in_crew(self, table: Size, visit: fn(Size)) {
-  for packer in @tables[table].newcomers { visit(packer) }
+// Its crew is the first in its queue who are posted to it, as in Draft.follow.
+fn Trial.rate_of(self, at: Size) -> Int {
+  claim result == 0 or has_packer(@posts, at)
 
-  var room = @line.tables[table].places - @tables[table].newcomers.size
-  for packer in @tables[table].previous_crew {
-    if room > 0 and not @is_moving[packer] {
-      visit(packer)
+  line = @draft.line
+  var crew_rate = 0, room: Int = line.tables[at].places
+  for packer in @tables[at].queue {
+    invariant crew_rate == 0 or has_packer(@posts, at)
+
+    if room > 0 and @posts[packer] == at {
+      crew_rate += line.packers[packer].rate
       room -= 1
     }
   }
-}
 
-// The moves that turn any draft into this layout.
-pub fn Trial.moves(self) -> List<Move> {
-  var moves = List.filled_by(@line.packers.size, packer => Move.send(packer, none))
-  for at, table in @tables {
-    job = table.job else continue
-    moves.push(:switch_table(at, job))
-    @each_in_crew(at, packer => moves.push(:send(packer, at)))
-  }
-
-  moves
+  min(crew_rate, line.tables[at].rate)
 }

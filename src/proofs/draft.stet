@@ -6,6 +6,7 @@ part of draft
 spec fn Draft.is_tallied(self) -> Bool {
   @stations.size == @line.tables.size
     and @posts.size == @line.packers.size
+    and @previous_posts.size == @line.packers.size
     and (every post in @posts { @can_post_to(post) })
     and (every table, station in @stations { station.suits(@line.tables[table], @kinds) })
     and (every table, station in @stations { station.crew_size == crew_size(@posts, table) })
@@ -26,10 +27,18 @@ spec fn Draft.can_post_to(self, post: Size?) -> Bool {
   }
 }
 
+// Whether its first `count` tables have any job that the roster gives them.
+spec fn Draft.has_jobs(self, roster: Roster, count: Int) -> Bool {
+  every table in 0..min(count, min(@stations.size, roster.jobs.size)) {
+    roster.jobs[table] is none or @stations[table].job == roster.jobs[table]
+  }
+}
+
 spec fn Station.suits(self, table: Table, kinds: [Kind]) -> Bool {
   @top_rate == table.rate
     and @can_do.size == kinds.size
     and (every job in 0..kinds.size { @can_do[job] == table.can_pack(kinds[job]) })
+    and (if @previous_job is some(job) { job < kinds.size and @can_do[job] } else { true })
     and if @job is some(job) { job < kinds.size and @can_do[job] } else { true }
 }
 
