@@ -28,8 +28,6 @@ fn simplest_roster(draft: Draft, needs: [Need]) -> Roster {
   if changes_in(simplest, draft).size == 1 { return simplest }
 
   for change in single_changes_for(short, draft) {
-    invariant unchanged.is_sound() and identical(unchanged.draft, draft)
-
     if unchanged.try_replacing([], change, needs) { return unchanged.roster() }
   }
 
@@ -44,7 +42,7 @@ fn with_changes_cut(draft: Draft, needs: [Need]) -> Roster {
   var roster = draft.roster()
   var trial = Trial(draft, roster), changes = changes_in(roster, draft)
   while cut_a_few(edit trial, changes, needs) is some(fewer) {
-    invariant trial.is_sound() and identical(trial.draft, draft) and all_suit(changes, draft)
+    // The first roster staffs every job as the draft does, and each later one has met the needs.
     invariant roster.is_usable(draft.line, draft.kinds)
 
     (roster, changes) = (trial.roster(), fewer)
@@ -60,11 +58,7 @@ fn cut_a_few(edit trial: Trial, changes: [Change], needs: [Need]) -> List<Change
   claim if result is some(fewer) { trial.is_usable() and all_suit(fewer, trial.draft) }
 
   for first in changes {
-    invariant trial.is_sound() and identical(trial.draft, old trial.draft)
-
     for second in changes {
-      invariant trial.is_sound() and identical(trial.draft, old trial.draft)
-
       direct = shortcut(first, second, trial.draft) else continue
       if trial.try_replacing([first, second], direct, needs) {
         return without(changes, [first, second]) + [direct]
@@ -73,8 +67,6 @@ fn cut_a_few(edit trial: Trial, changes: [Change], needs: [Need]) -> List<Change
   }
 
   for count in 1..=most_left_out {
-    invariant trial.is_sound() and identical(trial.draft, old trial.draft)
-
     // If several can go and one of them only adds, the rest could go without it, and were tried.
     candidates = changes.filter(change => count == 1 or not only_adds(change, trial.draft))
     needless = trial.try_leaving_out(candidates, count, needs) else continue

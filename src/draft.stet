@@ -372,14 +372,12 @@ pub fn Draft.follow(edit self, roster: Roster) {
 
   for packer in 0..@posts.size {
     invariant @is_sound() and @is_for(old @line, old @kinds)
-    invariant every done in 0..packer { @posts[done] is none }
 
     @set_post(packer, none)
   }
 
   for table, given in roster.jobs {
     invariant @is_sound() and @is_for(old @line, old @kinds) and @has_jobs(roster, table)
-    invariant every post in @posts { post is none }
 
     if given is some(job) { @set_job(table, job) }
   }

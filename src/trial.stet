@@ -76,11 +76,7 @@ pub fn Trial.new(draft: Draft, roster: Roster) -> Trial {
     capacities: draft.kinds.map(_ => 0),
   }
 
-  for table in 0..roster.jobs.size {
-    invariant trial.is_sound() and identical(trial.draft, draft)
-
-    trial.recount(table)
-  }
+  for table in 0..roster.jobs.size { trial.recount(table) }
 
   trial
 }
@@ -109,22 +105,12 @@ pub fn Trial.try_replacing(edit self, changes: [Change], instead: Change, needs:
   proved require @is_sound() and all_suit(changes, @draft) and instead.suits(@draft)
   claim @is_sound() and if result { @is_usable() }
 
-  for change in changes {
-    invariant @is_sound()
-
-    @take_back(change)
-  }
-
+  for change in changes { @take_back(change) }
   @make(instead)
   if @short_job(needs) is none { return true }
 
   @take_back(instead)
-  for change in changes {
-    invariant @is_sound()
-
-    @make(change)
-  }
-
+  for change in changes { @make(change) }
   false
 }
 
@@ -145,8 +131,6 @@ pub fn Trial.try_leaving_out(
   }
 
   for at, change in candidates {
-    invariant @is_sound() and identical(@draft, old @draft)
-
     @take_back(change)
     found = @try_leaving_out(candidates[at + 1..], count - 1, needs)
     if found is some(others) { return others + [change] }
@@ -215,8 +199,6 @@ fn Trial.rate_of(self, at: Size) -> Int {
   line = @draft.line
   var crew_rate = 0, room: Int = line.tables[at].places
   for packer in @tables[at].queue {
-    invariant crew_rate == 0 or has_packer(@posts, at)
-
     if room > 0 and @posts[packer] == at {
       crew_rate += line.packers[packer].rate
       room -= 1
