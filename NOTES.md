@@ -1,4 +1,5 @@
 # Notes
+README.md defines a kind, a group, a stage and a change.
 
 ## Rules that must always hold
 1. No table or bin is sent fruit faster than it can take it, and the belt never runs above its top rate. With a margin, that holds so long as each group's true share is at most its high share. Every printed flow is the exact one rounded up, and Flow is never above Peak, nor either of them above Rate.
@@ -11,24 +12,31 @@
 8. No row of a file is lost inside another row's cell.
 
 ## Other rules that a user would notice
-- Fruit that no open order wants goes to the bins. Nothing is packed for stock, and rejects aren't kept apart from surplus fruit. A line has to have a bin.
+
+### Orders and trays
 - Orders come before speed. An ordered kind gets a table if one can be found, even if that slows the belt, and none of it spills to the bins while it has one.
-- If there are more ordered kinds than tables or packers, orders are served as they're listed. The fruit of those that wait goes to the bins, and isn't run again.
-- Without `--margin`, nothing is allowed for a sample that's off, and a table may be planned at exactly its rate. With it, the belt rate, the bottleneck and whether a switch or move is worthwhile all go by the high shares.
-- A margin's decimal places go by its value, so 1.500 is taken as 1.5. If `--margin` is given twice, the last one counts.
-- A crop's number of fruit is its weight over its sample's mean weight, rounded down. A kind that isn't in the sample is expected to have no fruit, and goes to the bins.
-- A kind's fruit goes to one order at a time. When a stage starts, an order gets no table if its part tray and the rest of the crop can't give it another whole tray, even if the grower's next load could finish one.
-- A part tray doesn't move an order up the list. If the order waits too long to finish it, it's written off.
-- Tables only switch when an order fills or the crop changes, so an order keeps its table after its last whole tray from a crop, even if another is waiting.
-- The next order of a kind starts from nothing, and doesn't inherit the part of a fruit that's left when one fills.
-- A kind's tables share its fruit in proportion to their rates, and so do the bins. An outlet that gets no fruit shows a flow of 0, and one that gets any shows at least 1. The printed flows may add up to more than the belt rate.
+- A kind's fruit goes to one order at a time. If there are more ordered kinds than tables or packers, orders are served as they're listed.
+- Nothing is packed for stock, and rejects aren't kept apart from surplus fruit. Fruit that goes to the bins isn't run again, even if an order was waiting for it.
+- When a stage starts, an order gets no table if its part tray and the rest of the crop can't give it another whole tray, even if the grower's next load could finish one.
+- Tables only switch between stages, so an order keeps its table after its last whole tray from a crop, even if another is waiting.
+- A part tray doesn't move an order up the list.
 - Part trays of one kind and one crop are taken to be combined across tables. What's left is reported as loose fruit, whether it's then topped up or written off.
-- A stage's or a crop's time is the exact one, rounded once: to the nearest minute, or up to whole seconds if it's under a minute. So the stages' printed times may not add up to the crop's.
-- Switches and changes of grower take no time in the plan.
-- It isn't a change to close a table or to make a packer spare, so either may be done to save one. A table whose switch is left out keeps its kind, or closes if that's finished, and a packer whose move is left out stays put, or is spare.
-- A change may be passed up if it gains little: changing everything has to gain about 5%, and each change its share of that. Packers who wouldn't speed it up by that share may be left spare, even in the day's first stage.
-- If the belt's top rate ties with an outlet, the belt is named. Of outlets that tie, only one group is named: the bins, or else the kind whose table is listed first.
-- An order that can't be filled is reported as short, and isn't an error.
+- An order that can't be filled isn't an error.
+
+### Layouts
+- Without `--margin`, a table may be planned at exactly its rate. With it, whether a change is worthwhile also goes by the high shares.
+- A kind that isn't in the sample is expected to have no fruit, so it gets no table.
+- Closing a table or making a packer spare may be done to save a change. A table whose switch is left out keeps its kind, or closes if that's finished, and a packer whose move is left out stays put, or is spare.
+- Changing everything has to gain about 5% of the belt rate, and each change its share of that. Packers who wouldn't speed it up by that share may be left spare, even in the day's first stage.
 - The same files always give the same plan.
-- Names have to match exactly, apart from spaces, non-breaking spaces and tabs around a CSV cell. Rows of crops.csv with the same name are one grower's loads, and each has to weigh at least one fruit.
+
+### What's printed
+- An outlet that gets no fruit shows a flow of 0, and one that gets any shows at least 1.
+- A stage's or a crop's time is the exact one, rounded once: to the nearest minute, or up to whole seconds if it's under a minute. So the stages' printed times may not add up to the crop's.
+- If the belt's top rate ties with an outlet, the belt is named. Of outlets that tie, only one group is named: the bins, or else the kind whose table is listed first.
+
+### What's accepted
+- A margin's decimal places go by its value, so 1.500 is taken as 1.5. If `--margin` is given twice, the last one counts.
+- A CSV file's columns may be in any order or case. Blank lines and empty rows are skipped, but count in the line that a message names. A file's mistakes in quoting are reported before its others.
+- Each load has to weigh at least one fruit.
 - So that the arithmetic is exact, weights have at most three decimal places. Rates, a fruit's grams and the fruit in a tray go up to a million, and a crop's kilograms and an order's trays up to a billion.
